@@ -1,0 +1,3 @@
+# tategaki
+
+Converts Japanese notices between vertical columns and editable horizontal text.

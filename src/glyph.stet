@@ -1,0 +1,47 @@
+// A glyph is the text that fills one cell of a grid. It's either a character as a person sees it,
+// with any accents or variation selectors, or a two-digit number.
+import unicode
+
+pub const wide_space = "\u{3000}"
+
+pub fn is_space(glyph: Str) -> Bool { glyph == " " or glyph == wide_space }
+
+// Returns true for one or two ASCII digits.
+pub fn is_number(glyph: Str) -> Bool {
+  1 <= glyph.size <= 2 and glyph.bytes.all(byte => byte.is_digit())
+}
+
+pub fn is_kanji(glyph: Str) -> Bool { unicode.script(first_char(glyph)) == :han }
+
+pub fn first_char(glyph: Str) -> Char {
+  (first, _) = glyph.bytes.decode_char(0) else panic("a glyph is never empty")
+  first
+}
+
+// Returns true if a character can have a cell to itself. A grid gives it new neighbors, so it must
+// not be one that joins onto whatever is next to it, as a stray accent or half a flag does.
+pub fn fits_a_cell(character: Str) -> Bool {
+  if character.char_list().any(c => c.is_unsafe_to_print()) { return false }
+
+  unicode.char_width(first_char(character)) > 0
+    and unicode.display_width(character) <= 2
+    and unicode.grapheme_count(" {character}{character} ") == 4
+}
+
+// Says why a character was refused. It's named by its code points, since it may be invisible.
+pub fn misfit_message(character: Str) -> Text {
+  codes = character.char_list().map(c => "U+{Int(c).hex(4).upper_ascii()}").join(" ")
+  "{codes} can't be set in a cell"
+}
+
+test "a cell holds any visible character, however many code points it has" {
+  expect fits_a_cell(each("祭", "A", " ", wide_space, "※", "葛\u{e0100}", "か\u{3099}", "ｶﾞ", "🇯🇵"))
+}
+
+test "a cell can't hold what is invisible or joins its neighbor" {
+  expect not fits_a_cell(
+    each("\t", "\r", "\u{200b}", "\u{3099}", "ﾞ", "🇯", "🏮\u{200d}", "\u{1100}")
+  )
+}
+
+expect misfit_message("🏮\u{200d}") == "U+1F3EE U+200D can't be set in a cell"

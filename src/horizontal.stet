@@ -1,0 +1,155 @@
+// The editable form of a notice. Its markup is borrowed from Aozora Bunko: ｜山田《やまだ》 is a
+// word with a guide, and a line of ［＃改ページ］ is a page break.
+import unicode
+import ./glyph
+import ./notice { Block, GuidedWord, Piece, Problem }
+
+const page_break_line = "［＃改ページ］"
+
+type Token = glyph(Text) | word_start | guide_start | guide_end
+
+pub fn parse(text: Str) -> List<Block> {
+  var blocks = List<Block>()
+  for index, line in text.lines() {
+    if line == page_break_line {
+      blocks.push(:page_break)
+    } else {
+      blocks.push(:line(parse_pieces(tokenize(line, index + 1), index + 1)))
+    }
+  }
+
+  blocks
+}
+
+fn tokenize(text: Str, line: Int) -> List<Token> {
+  characters = unicode.graphemes(text).list()
+  var tokens = List<Token>(), at = 0
+  while at < characters.size {
+    (token, length) = first_token(characters[at..], line)
+    tokens.push(token)
+    at += length
+  }
+
+  tokens
+}
+
+// Returns the token that the characters begin with, and how many of them it takes.
+fn first_token(characters: [Str], line: Int) -> (Token, Int) {
+  match characters {
+    ["｜", ..] => (:word_start, 1)
+    ["《", ..] => (:guide_start, 1)
+    ["》", ..] => (:guide_end, 1)
+    ["［", "＃", ..] => fail Problem {
+      line,
+      message: "［＃ must be {page_break_line} on a line of its own, or else be written \\［＃",
+    }
+    ["\\", next, ..] if is_markup(next) or next == "［" => (:glyph(next), 2)
+    ["\\", ..] => fail Problem { line, message: "a backslash must be written \\\\" }
+    else => {
+      character = characters[0]
+      if not glyph.fits_a_cell(character) {
+        fail Problem { line, message: glyph.misfit_message(character) }
+      }
+
+      (:glyph(character), 1)
+    }
+  }
+}
+
+fn is_markup(character: Str) -> Bool { character is "｜" | "《" | "》" | "\\" }
+
+fn parse_pieces(tokens: [Token], line: Int) -> List<Piece> {
+  var pieces = List<Piece>(), at = 0
+  while at < tokens.size {
+    match tokens[at] {
+      :glyph(text) => {
+        pieces.push(:plain(text))
+        at += 1
+      }
+      :word_start => {
+        guided = parse_guided_word(tokens[at + 1..], line)
+        at += guided.word.size + guided.guide.size + 3
+        pieces.push(:guided(guided))
+      }
+      :guide_start | :guide_end => fail misplaced_markup(line)
+    }
+  }
+
+  pieces
+}
+
+// Reads what follows a ｜.
+fn parse_guided_word(tokens: [Token], line: Int) -> GuidedWord {
+  word = glyphs_before(:guide_start, tokens) else fail misplaced_markup(line)
+  guide = glyphs_before(:guide_end, tokens[word.size + 1..]) else fail misplaced_markup(line)
+  if guide.first_where(text => glyph.is_kanji(text)) is some(kanji) {
+    fail Problem { line, message: "a guide can't hold a kanji, such as {kanji}" }
+  }
+
+  GuidedWord { word, guide }
+}
+
+// Returns none unless the tokens begin with at least one glyph, and then `closer`.
+fn glyphs_before(closer: Token, tokens: [Token]) -> List<Text>? {
+  var glyphs = List<Text>()
+  for token in tokens {
+    if token == closer and not glyphs.is_empty() { return glyphs }
+    :glyph(text) = token else return none
+    glyphs.push(text)
+  }
+
+  none
+}
+
+fn misplaced_markup(line: Int) -> Problem {
+  Problem {
+    line,
+    message: "write a guide as ｜word《guide》, and put a backslash before any other ｜, 《 or 》",
+  }
+}
+
+pub fn write(blocks: [Block]) -> Text {
+  var text = ""
+  for block in blocks {
+    match block {
+      :line(pieces) => text.add(write_tokens(pieces.flat_map(piece => tokens_of(piece))))
+      :page_break => text.add(page_break_line)
+    }
+
+    text.add("\n")
+  }
+
+  text
+}
+
+fn tokens_of(piece: Piece) -> List<Token> {
+  match piece {
+    :plain(text) => [:glyph(text)]
+    :guided(guided) => {
+      var tokens: List<Token> = [:word_start]
+      for text in guided.word { tokens.push(:glyph(text)) }
+      tokens.push(:guide_start)
+      for text in guided.guide { tokens.push(:glyph(text)) }
+      tokens.push(:guide_end)
+      tokens
+    }
+  }
+}
+
+fn write_tokens(tokens: [Token]) -> Text {
+  var text = ""
+  for at, token in tokens {
+    match token {
+      :word_start => text.add("｜")
+      :guide_start => text.add("《")
+      :guide_end => text.add("》")
+      :glyph(character) => {
+        looks_like_page_break = tokens[at..] is [:glyph("［"), :glyph("＃"), ..]
+        if is_markup(character) or looks_like_page_break { text.add("\\") }
+        text.add(character)
+      }
+    }
+  }
+
+  text
+}

@@ -1,0 +1,44 @@
+test "a guide is attached to the word that ｜ starts" {
+  name = GuidedWord { word: ["森"], guide: ["も", "り"] }
+  expect parse("司｜森《もり》様\n") == [:line([:plain("司"), :guided(name), :plain("様")])]
+}
+
+test "empty lines and page breaks are kept" {
+  expect parse("祭\n\n［＃改ページ］\n") == [:line([:plain("祭")]), :line([]), :page_break]
+}
+
+test "what is parsed is written the same" {
+  text = each(
+    "",
+    "\n",
+    "　宮司 ｜山田　太郎《やまだ　たろう》　\n［＃改ページ］\n［＃改ページ］\n",
+    "｜葛\u{e0100}城《かつらぎ》｜森《mori》\n",
+    "\\《奉納\\》\\｜\\\\500［注］\n\\［＃改ページ］\n",
+    "｜\\《《\\》》\n",
+  )
+  expect write(parse(text)) == text
+}
+
+test "Windows line endings, a byte order mark and a missing last newline are accepted" {
+  expect write(parse("\u{feff}春\r\n秋")) == "春\n秋\n"
+}
+
+test "markup that isn't a whole guide is refused" {
+  text =
+    each("森《もり》", "｜森", "｜森《もり", "｜《もり》", "｜森《》", "森》", "｜森｜林《もり》")
+  expect parse("祭\n{text}") fails Problem { line: 2, .. }
+}
+
+test "other mistakes are refused" {
+  expect parse("｜森《杜》") fails Problem { message: "a guide can't hold a kanji, such as 杜", .. }
+  expect parse("春\t秋") fails Problem { message: "U+0009 can't be set in a cell", .. }
+  expect parse(each("\\500", "円\\")) fails Problem {
+    message: "a backslash must be written \\\\",
+    ..,
+  }
+
+  expect parse(each("［＃改ページ］ ", "春［＃改ページ］", "［＃改丁］")) fails Problem {
+    line: 1,
+    ..,
+  }
+}
