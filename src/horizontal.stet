@@ -25,12 +25,27 @@ fn tokenize(text: Str, line: Int) -> List<Token> {
   characters = unicode.graphemes(text).list()
   var tokens = List<Token>(), at = 0
   while at < characters.size {
-    (token, length) = first_token(characters[at..], line)
-    tokens.push(token)
-    at += length
+    rest = characters[at..]
+    digit_count = rest.find_where(character => not glyph.is_number(character)) else rest.size
+    if digit_count > 0 {
+      tokens.append(number_tokens(rest[..digit_count]))
+      at += digit_count
+      if rest[digit_count..] is ["\\", next, ..] and glyph.is_number(next) { at += 1 }
+    } else {
+      (token, length) = first_token(rest, line)
+      tokens.push(token)
+      at += length
+    }
   }
 
   tokens
+}
+
+// A run of exactly two digits shares a cell, and any other run has a cell for each digit. A
+// backslash between two digits ends a run, so 20\27 is two cells and so is 1\2.
+fn number_tokens(digits: [Str]) -> List<Token> {
+  if digits.size == 2 { return [:glyph(digits.join(""))] }
+  digits.map(digit => Token.glyph(digit))
 }
 
 // Returns the token that the characters begin with, and how many of them it takes.
@@ -145,11 +160,27 @@ fn write_tokens(tokens: [Token]) -> Text {
       :guide_end => text.add("》")
       :glyph(character) => {
         looks_like_page_break = tokens[at..] is [:glyph("［"), :glyph("＃"), ..]
-        if is_markup(character) or looks_like_page_break { text.add("\\") }
+        if is_markup(character) or looks_like_page_break or must_end_run_before(tokens, at) {
+          text.add("\\")
+        }
+
         text.add(character)
       }
     }
   }
 
   text
+}
+
+// Returns true if this number and the one before it would be parsed into other cells when written
+// together. That's always so unless they are among three or more single digits in a row.
+fn must_end_run_before(tokens: [Token], at: Int) -> Bool {
+  before = digits_at(tokens, at - 1)
+  here = digits_at(tokens, at)
+  has_third = digits_at(tokens, at - 2) == 1 or digits_at(tokens, at + 1) == 1
+  before > 0 and here > 0 and not (before == 1 and here == 1 and has_third)
+}
+
+fn digits_at(tokens: [Token], at: Int) -> Int {
+  if tokens.get(at) is some(:glyph(text)) and glyph.is_number(text) { text.size } else { 0 }
 }

@@ -42,3 +42,25 @@ test "other mistakes are refused" {
     ..,
   }
 }
+
+fn plain_line(glyphs: [Str]) -> List<Block> { [:line(glyphs.map(text => Piece.plain(text)))] }
+
+test "exactly two digits share a cell" {
+  expect parse("10月5日") == plain_line(["10", "月", "5", "日"])
+  expect parse("2027") == plain_line(["2", "0", "2", "7"])
+  expect parse("9:30") == plain_line(["9", ":", "30"])
+  expect parse("１０") == plain_line(["１", "０"])
+  expect parse("｜20日《はつか》")
+    == [:line([:guided(GuidedWord { word: ["20", "日"], guide: ["は", "つ", "か"] })])]
+}
+
+test "a backslash divides digits only where they need it" {
+  expect write(plain_line(["20", "27"])) == "20\\27\n"
+  expect write(plain_line(["1", "2"])) == "1\\2\n"
+  expect write(plain_line(["1", "2", "3", "45"])) == "123\\45\n"
+}
+
+test "every way to put digits in five cells is kept" {
+  line = plain_line(List.filled_by(5, _ => each("1", "23", "日", "\\")))
+  expect parse(write(line)) == line
+}
