@@ -1,0 +1,97 @@
+// Divides a row of a grid into cells, and prints cells. Each cell is as wide as one kanji, which is
+// two half-width characters.
+import unicode
+import ./glyph
+import ./notice { Problem }
+
+// A mark fills its cell with two half-width characters. The only text that does so is a number, so
+// no mark can be confused with a notice's own text.
+pub table Mark  | text: Str {
+  continues     | "<-"
+  empty_line    | "[]"
+  guide_extends | "||"
+  guide_divider | "--"
+}
+
+// A blank holds the space that it's drawn with, and may be only padding. A space that's held as a
+// glyph is drawn visibly, so it's always text.
+pub type Cell = blank(Text) | glyph(Text) | mark(Mark)
+
+const visible_wide_space = "__"
+const visible_narrow_space = ".."
+
+pub fn padding() -> Cell { :blank(glyph.wide_space) }
+
+pub fn Cell.printed(self) -> Text {
+  match self {
+    :mark(mark) => mark.text
+    :glyph(text) if text == glyph.wide_space => visible_wide_space
+    :glyph(" ") => visible_narrow_space
+    :glyph(text) | :blank(text) => unicode.pad_end(text, 2)
+  }
+}
+
+// Editors drop the spaces at the ends of lines, so a grid never depends on them.
+pub fn trim_row(row: Str) -> Str {
+  var rest = row
+  while (rest.strip_suffix(" ") else rest.strip_suffix(glyph.wide_space)) is some(shorter) {
+    rest = shorter
+  }
+
+  rest
+}
+
+pub fn parse_row(row: Str, line: Int) -> List<Cell> {
+  characters = unicode.graphemes(trim_row(row)).list()
+  if characters.first_where(character => not glyph.fits_a_cell(character)) is some(misfit) {
+    fail Problem { line, message: glyph.misfit_message(misfit) }
+  }
+
+  var cells = List<Cell>(), at = 0
+  while at < characters.size {
+    (cell, length) = first_cell(characters[at..]) else fail problem_at(
+      line,
+      cells.size,
+      "a cell must hold one wide character, two digits, or a narrow character and then a space",
+    )
+
+    cells.push(cell)
+    at += length
+  }
+
+  cells
+}
+
+pub fn problem_at(line: Int, cell_index: Int, message: Str) -> Problem {
+  Problem { line, message: "cell {cell_index + 1} from the left: {message}" }
+}
+
+// Returns the cell that the characters begin with, and how many of them it takes.
+fn first_cell(characters: [Str]) -> (Cell, Int)? {
+  first = characters[0]
+  if first == glyph.wide_space { return (padding(), 1) }
+  if characters.size == 1 or unicode.display_width(first) == 2 or is_typed_wide(characters) {
+    return (:glyph(first), 1)
+  }
+
+  (try cell_of_halves(first, characters[1]), 2)
+}
+
+// Symbols such as ※ and ○ are narrow in most terminals, but wide in Japanese editors, where nobody
+// pads them. Other spaces come in pairs, so an even number after a symbol shows that it has no pad.
+fn is_typed_wide(characters: [Str]) -> Bool {
+  first = glyph.first_char(characters[0])
+  if first is not '\u{a1}'..='\u{ff60}' or unicode.is_letter(first) { return false }
+  space_count = characters[1..].find_where(character => character != " ") else characters.size - 1
+  space_count % 2 == 0
+}
+
+fn cell_of_halves(left: Str, right: Str) -> Cell? {
+  both = "{left}{right}"
+  if both == "  " { return :blank(" ") }
+  if right == " " { return :glyph(left) }
+  if glyph.is_number(both) { return :glyph(both) }
+  if both == visible_wide_space { return :glyph(glyph.wide_space) }
+  if both == visible_narrow_space { return :glyph(" ") }
+  :mark(try Mark.all.first_where(mark => mark.text == both))
+}
