@@ -1,10 +1,17 @@
 // A notice's content, which is the same whether it's written across or down.
 
-// A word and its pronunciation. Each is a list of glyphs, and neither is empty.
-pub data GuidedWord { word: List<Text>, guide: List<Text> }
+// A word and its pronunciation. Each is a list of glyphs.
+pub data GuidedWord { word: List<Text>, guide: List<Text> } where word.size > 0 and guide.size > 0
 
 // The smallest part of a line, which a column break can't divide.
 pub type Piece = plain(Text) | guided(GuidedWord)
+
+pub fn Piece.first_glyph(self) -> Text {
+  match self {
+    :plain(text) => text
+    :guided(guided) => guided.word[0]
+  }
+}
 
 // One line of the horizontal text. A notice is a list of these.
 pub type Block = line(List<Piece>) | page_break

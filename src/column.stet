@@ -1,0 +1,137 @@
+// Draws one column of text with its guides, and reads one back.
+//
+// A guide is an unbroken run of cells to the right of the text, and its word is the text beside
+// that run. So a short word is padded, a short guide is extended, and two guides in a row are
+// divided.
+import ./cells { Cell }
+import ./glyph
+import ./notice { GuidedWord, Piece }
+
+pub data Row { text: Cell = cells.padding(), guide: Cell = cells.padding() }
+
+// A mistake at an index in a column's rows, in its text or else in its guide.
+pub data Mistake { row: Int, is_in_guide: Bool, message: Text }
+
+// The number of rows that a column takes, for claims.
+pub spec fn height_of(pieces: [Piece]) -> Int {
+  claim result >= 0
+
+  last = pieces.last() else return 0
+  above = pieces[..pieces.size - 1]
+  :guided(guided) = last else return height_of(above) + 1
+  divider = if above.last() is some(:guided(_)) { 1 } else { 0 }
+  height_of(above) + divider + max(guided.word.size, guided.guide.size)
+}
+
+// Returns how many rows a piece adds below the pieces above it in its column.
+pub fn rows_added(above: [Piece], piece: Piece) -> Int {
+  claim result == height_of(above + [piece]) - height_of(above) and result >= 1
+
+  :guided(guided) = piece else return 1
+  guided_height(guided) + (if needs_divider(above, piece) { 1 } else { 0 })
+}
+
+fn guided_height(guided: GuidedWord) -> Int { max(guided.word.size, guided.guide.size) }
+
+fn needs_divider(above: [Piece], piece: Piece) -> Bool {
+  piece is :guided(_) and above.last() is some(:guided(_))
+}
+
+pub fn draw(pieces: [Piece]) -> List<Row> {
+  claim result.size == height_of(pieces)
+  claim if pieces.size > 0 { shows(result[0].text, pieces[0].first_glyph()) }
+
+  var rows = List<Row>()
+  for at, piece in pieces {
+    invariant rows.size == height_of(pieces[..at]) and rows.size >= at
+    invariant if at > 0 { shows(rows[0].text, pieces[0].first_glyph()) }
+
+    if needs_divider(pieces[..at], piece) { rows.push(Row { guide: :mark(:guide_divider) }) }
+    match piece {
+      // A blank at the foot of a column would be taken for padding.
+      :plain(text) if glyph.is_space(text) and at < pieces.size - 1 => {
+        rows.push(Row { text: :blank(text) })
+      }
+      :plain(text) => rows.push(Row { text: :glyph(text) })
+      :guided(guided) => rows.append(draw_guided(guided))
+    }
+  }
+
+  rows
+}
+
+spec fn shows(cell: Cell, wanted: Str) -> Bool {
+  match cell {
+    :glyph(text) | :blank(text) => text == wanted
+    :mark(_) => false
+  }
+}
+
+fn draw_guided(guided: GuidedWord) -> List<Row> {
+  List.filled_by(guided_height(guided), at => Row {
+    text: if at < guided.word.size { :glyph(guided.word[at]) } else { cells.padding() },
+    guide: if at < guided.guide.size { :glyph(guided.guide[at]) } else { :mark(:guide_extends) },
+  })
+}
+
+// The rows must not include the padding at the foot of the column.
+pub fn read_pieces(rows: [Row]) -> List<Piece> {
+  var pieces = List<Piece>(), at = 0
+  while at < rows.size {
+    guide_size = rows[at..].find_where(row => not is_part_of_guide(row.guide)) else rows.size - at
+    if guide_size > 0 {
+      pieces.push(:guided(read_guided(rows[at..at + guide_size], at)))
+      at += guide_size
+    } else {
+      if read_plain(rows[at], at) is some(text) { pieces.push(:plain(text)) }
+      at += 1
+    }
+  }
+
+  pieces
+}
+
+fn is_part_of_guide(cell: Cell) -> Bool { cell is :glyph(_) | :mark(:guide_extends) }
+
+// Returns none for a row that only divides two guides.
+fn read_plain(row: Row, at: Int) -> Text? {
+  if row.guide is :mark(mark) and mark != :guide_divider { fail stray_mark(mark, at, true) }
+  match row.text {
+    :glyph(text) => text
+    :blank(space) => if row.guide is :blank(_) { space } else { none }
+    :mark(mark) => fail stray_mark(mark, at, false)
+  }
+}
+
+fn read_guided(rows: [Row], top: Int) -> GuidedWord {
+  var word = List<Text>(), guide = List<Text>()
+  for offset, row in rows {
+    match row.text {
+      :glyph(text) => word.push(text)
+      :blank(_) => {}
+      :mark(mark) => fail stray_mark(mark, top + offset, false)
+    }
+
+    :glyph(sound) = row.guide else continue
+    if glyph.is_kanji(sound) {
+      fail Mistake {
+        row: top + offset,
+        is_in_guide: true,
+        message: "a guide can't hold {sound}. If it's main text, leave a blank column to its left",
+      }
+    }
+
+    guide.push(sound)
+  }
+
+  if guide.is_empty() { fail stray_mark(:guide_extends, top, true) }
+  if word.is_empty() {
+    fail Mistake { row: top, is_in_guide: true, message: "this guide has no word to its left" }
+  }
+
+  GuidedWord { word, guide }
+}
+
+fn stray_mark(mark: cells.Mark, row: Int, is_in_guide: Bool) -> Mistake {
+  Mistake { row, is_in_guide, message: "the mark {mark.text} doesn't belong here" }
+}
