@@ -1,0 +1,81 @@
+// Decides where a line breaks into columns.
+import ./column { height_of }
+import ./notice { Piece }
+import ./tables { NoStart }
+
+// The pieces in start..end have to share a column, and need this many rows.
+pub data TooTall { start: Int, end: Int, rows: Int }
+
+// The line's own first character is one that can't begin a column.
+pub data ForbiddenStart {}
+
+fn can_start(piece: Piece, no_start: NoStart) -> Bool { not no_start.forbids(piece.first_glyph()) }
+
+// Fills each column as far as the rules allow. An empty line has no columns.
+pub fn break_line(line: [Piece], height: Int, no_start: NoStart) -> List<List<Piece>> {
+  // Nothing is lost, repeated or reordered, and each guided word or number is whole in one column.
+  claim if succeeds { result.flat_map(pieces => pieces) == line }
+  claim if succeeds {
+    every pieces in result {
+      pieces.size > 0
+        and height_of(pieces) <= height
+        and not no_start.forbids(pieces[0].first_glyph())
+    }
+  }
+
+  claim if fails ForbiddenStart(_) { line.size > 0 and no_start.forbids(line[0].first_glyph()) }
+  claim if fails TooTall(run) { is_too_tall(run, line, height, no_start) }
+
+  if line.first() is some(first) and not can_start(first, no_start) { fail ForbiddenStart {} }
+
+  var columns = List<List<Piece>>(), start = 0
+  while start < line.size {
+    invariant 0 <= start <= line.size and columns.flat_map(pieces => pieces) == line[..start]
+    invariant start == line.size or can_start(line[start], no_start)
+
+    end = column_end(line, start, height, no_start)
+    columns.push(copy line[start..end])
+    start = end
+  }
+
+  columns
+}
+
+// True if no column may begin inside the run, and the run by itself overflows a column.
+spec fn is_too_tall(run: TooTall, line: [Piece], height: Int, no_start: NoStart) -> Bool {
+  0 <= run.start < run.end <= line.size
+    and run.rows == height_of(line[run.start..run.end])
+    and run.rows > height
+    and every at in run.start + 1..run.end { no_start.forbids(line[at].first_glyph()) }
+}
+
+// Returns the last place where the column that begins at `start` may end.
+fn column_end(line: [Piece], start: Int, height: Int, no_start: NoStart) -> Int {
+  require 0 <= start < line.size
+
+  claim if succeeds {
+    start < result <= line.size and height_of(line[start..result]) <= height
+  }
+
+  claim if succeeds { result == line.size or can_start(line[result], no_start) }
+  claim if fails TooTall(run) { is_too_tall(run, line, height, no_start) }
+
+  var rows = 0, end = start
+  for at in start..line.size {
+    invariant rows == height_of(line[start..at]) and start <= end <= at
+    invariant if start < end < line.size { can_start(line[end], no_start) }
+    invariant if at == line.size { end == at }
+    invariant every later in end + 1..min(at + 1, line.size) {
+      no_start.forbids(line[later].first_glyph())
+    }
+
+    rows += column.rows_added(line[start..at], line[at])
+    if rows > height and end > start { break }
+    if at + 1 == line.size or can_start(line[at + 1], no_start) {
+      if rows > height { fail TooTall { start, end: at + 1, rows } }
+      end = at + 1
+    }
+  }
+
+  end
+}
