@@ -17,6 +17,9 @@ pub table Mark  | text: Str {
 // glyph is drawn visibly, so it's always text.
 pub type Cell = blank(Text) | glyph(Text) | mark(Mark)
 
+// A form feed, which also starts a new sheet on a printer.
+pub const page_break = "\u{c}"
+
 const visible_wide_space = "__"
 const visible_narrow_space = ".."
 

@@ -20,7 +20,7 @@ fn read_picture(picture: Str) -> Text {
     })
   }
 
-  "{horizontal.write([:line(read_pieces(rows))]).trim_suffix("\n")}"
+  horizontal.write_line(read_pieces(rows))
 }
 
 table Drawing   | text: Str                      | picture: Str {

@@ -127,7 +127,7 @@ pub fn write(blocks: [Block]) -> Text {
   var text = ""
   for block in blocks {
     match block {
-      :line(pieces) => text.add(write_tokens(pieces.flat_map(piece => tokens_of(piece))))
+      :line(pieces) => text.add(write_line(pieces))
       :page_break => text.add(page_break_line)
     }
 
@@ -135,6 +135,10 @@ pub fn write(blocks: [Block]) -> Text {
   }
 
   text
+}
+
+pub fn write_line(pieces: [Piece]) -> Text {
+  write_tokens(pieces.flat_map(piece => tokens_of(piece)))
 }
 
 fn tokens_of(piece: Piece) -> List<Token> {

@@ -6,7 +6,7 @@ fn broken(text: Str, height: Int) -> Text {
   [:line(line)] = horizontal.parse(text) else panic("expected one line")
   no_start = NoStart.parse("、。」ッ", tables.Punctuation.parse(""))
   columns = break_line(line, height, no_start)
-  "{horizontal.write(columns.map(pieces => :line(pieces))).trim_end().replace("\n", "/")}"
+  columns.map(pieces => horizontal.write_line(pieces)).join("/")
 }
 
 test "columns are filled" {

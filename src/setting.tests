@@ -1,0 +1,59 @@
+import ./tables
+
+// Shows each blank cell as ・, so that it can be seen here.
+fn set_text(text: Str, height: Int) -> Text {
+  punctuation = Punctuation.parse(tables.built_in_punctuation)
+  no_start = NoStart.parse(tables.built_in_no_start, punctuation)
+  set_grid(horizontal.parse(text), Style { height, punctuation, no_start })
+    .replace("\u{3000}", "・")
+}
+
+test "columns run from right to left, with guides on their right" {
+  expect set_text("「例祭」\n｜山田《やまだ》様\n10時", 9) == """
+    10・山や﹁
+    時・田ま例
+    ・・・だ祭
+    ・・様・﹂
+
+    """
+}
+
+test "a line that goes on is marked in a row below the page" {
+  expect set_text("春夏秋。\n冬", 3) == """
+    冬・秋・春
+    ・・︒・夏
+    ・・・・<-
+
+    """
+}
+
+test "a guide's punctuation is turned too" {
+  expect set_text("｜麦酒《ビール》", 9) == "麦ビ\n酒｜\n・ル\n"
+}
+
+test "an empty line is only marked at the edge of a page" {
+  expect set_text("\n春\n\n秋\n\n", 9) == "[]・秋・・・春・[]\n"
+  expect set_text("\n", 9) == "[]\n"
+  expect set_text("", 9) == ""
+}
+
+test "a page break is a form feed" {
+  expect set_text("春\n［＃改ページ］\n［＃改ページ］\n秋冬", 9) == "春\n\u{c}\n\u{c}\n秋\n冬\n"
+}
+
+test "what can't be set is refused, with its line" {
+  expect set_text("春\n［＃改ページ］\n、秋", 9) fails Problem {
+    line: 3,
+    message: "、 can't begin a column. Put a space before it",
+  }
+
+  expect set_text("春｜林《はやし》。", 3) fails Problem {
+    line: 1,
+    message: "｜林《はやし》。 has to stay in one column, which needs --height 4 or more",
+  }
+
+  expect set_text("春﹁", 9) fails Problem {
+    line: 1,
+    message: "﹁ is the vertical form of 「, and would read back as that",
+  }
+}
