@@ -1,0 +1,66 @@
+import ./horizontal
+import ./tables
+
+// Takes each ・ for a blank cell, so that it can be seen here.
+fn read_text(grid: Str) -> Text {
+  punctuation = Punctuation.parse(tables.built_in_punctuation)
+  horizontal.write(read_grid(grid.replace("・", "\u{3000}"), punctuation))
+}
+
+test "guides are told from the main text, and attached to their words" {
+  grid = """
+    10・山や﹁
+    時・田ま例
+    ・・・だ祭
+    ・・様・﹂
+    """
+  expect read_text(grid) == "「例祭」\n｜山田《やまだ》様\n10時\n"
+}
+
+test "main text that's all kana isn't taken for a guide" {
+  expect read_text("神・お\n楽・み\n・・く\n・・じ") == "おみくじ\n神楽\n"
+}
+
+test "a grid may have margins, wider spacing and ASCII padding" {
+  expect read_text("・・・森も・春・・・\n・・・・り・祭") == "春祭\n｜森《もり》\n"
+  expect read_text("  森も春\n    り祭  \n\n") == "春祭\n｜森《もり》\n"
+}
+
+test "a blank is a space above text, and padding below it" {
+  expect read_text("秋・・\n・・春\n冬\n雪") == "\u{3000}春\n秋\u{3000}冬雪\n"
+  expect read_text("春\n  ・秋") == "\u{3000}秋\n春\n"
+}
+
+test "a marked column goes on in the next one" {
+  expect read_text("冬・秋・春\n・・︒・夏\n・・・・<-") == "春夏秋。\n冬\n"
+  expect read_text("秋・・・春\n・・・・\n・・・・<-") == "春秋\n"
+}
+
+test "empty lines are kept" {
+  expect read_text("[]・秋・・・春・[]") == "\n春\n\n秋\n\n"
+  expect read_text("") == ""
+}
+
+test "a form feed breaks the page, with or without its own line" {
+  expect read_text(each("春\n\u{c}\n秋\n冬", "春\r\n\u{c}秋\r\n冬")) == "春\n［＃改ページ］\n秋冬\n"
+  expect read_text("\u{c}\u{c}\n") == "［＃改ページ］\n［＃改ページ］\n"
+}
+
+test "numbers keep their cells" { expect read_text("1 ・20\n2 ・27") == "20\\27\n1\\2\n" }
+
+test "a mistake is reported with its line and cell" {
+  expect read_text("春\n\u{c}\n・秋あ\n・祭冬") fails Problem {
+    line: 4,
+    message: "cell 3 from the left: a guide can't hold 冬. If it's main text, leave a blank column to its left",
+  }
+
+  expect read_text("春\n<-") fails Problem {
+    line: 2,
+    message: "cell 1 from the left: <- has no column to its left",
+  }
+
+  expect read_text("秋・春\n・・<-\n・・夏") fails Problem {
+    line: 2,
+    message: "cell 3 from the left: the mark <- doesn't belong here",
+  }
+}
