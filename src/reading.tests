@@ -1,9 +1,8 @@
 import ./horizontal
-import ./tables
 
 // Takes each ・ for a blank cell, so that it can be seen here.
 fn read_text(grid: Str) -> Text {
-  punctuation = Punctuation.parse(tables.built_in_punctuation)
+  punctuation = Punctuation.built_in()
   horizontal.write(read_grid(grid.replace("・", "\u{3000}"), punctuation))
 }
 

@@ -1,9 +1,7 @@
-import ./tables
-
 // Shows each blank cell as ・, so that it can be seen here.
 fn set_text(text: Str, height: Int) -> Text {
-  punctuation = Punctuation.parse(tables.built_in_punctuation)
-  no_start = NoStart.parse(tables.built_in_no_start, punctuation)
+  punctuation = Punctuation.built_in()
+  no_start = NoStart.built_in(punctuation)
   set_grid(horizontal.parse(text), Style { height, punctuation, no_start })
     .replace("\u{3000}", "・")
 }

@@ -3,12 +3,16 @@ import unicode
 import ./glyph
 import ./notice { Problem }
 
-pub const built_in_punctuation: Str = embed "../tables/punctuation.txt"
-pub const built_in_no_start: Str = embed "../tables/no-start.txt"
+const built_in_punctuation: Str = embed "../tables/punctuation.txt"
+const built_in_no_start: Str = embed "../tables/no-start.txt"
 
 // The forms that characters take in a column.
 pub type Punctuation { verticals: Map<Text, Text>, horizontals: Map<Text, Text> }
   claim every across, down in @verticals { @horizontals.get(down) == across }
+
+pub fn Punctuation.built_in() -> Punctuation {
+  Punctuation.parse(built_in_punctuation) catch _ { panic("the built-in table is valid") }
+}
 
 pub fn Punctuation.parse(text: Str) -> Punctuation {
   var punctuation = Punctuation { verticals: Map(), horizontals: Map() }
@@ -48,6 +52,10 @@ pub fn Punctuation.to_horizontal(self, down: Str) -> Text { @horizontals.get(dow
 
 // The characters that can't begin a column.
 pub type NoStart { characters: Set<Text> }
+
+pub fn NoStart.built_in(punctuation: Punctuation) -> NoStart {
+  NoStart.parse(built_in_no_start, punctuation) catch _ { panic("the built-in table is valid") }
+}
 
 // The table may list a character in either of its forms, and that forbids both.
 pub fn NoStart.parse(text: Str, punctuation: Punctuation) -> NoStart {

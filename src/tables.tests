@@ -27,8 +27,8 @@ test "a character is forbidden in either form, and with a variation selector" {
 }
 
 test "the built-in tables are valid" {
-  punctuation = Punctuation.parse(built_in_punctuation)
-  no_start = NoStart.parse(built_in_no_start, punctuation)
+  punctuation = Punctuation.built_in()
+  no_start = NoStart.built_in(punctuation)
   expect punctuation.to_vertical("「") == "﹁"
   expect no_start.forbids("」") and not no_start.forbids("「")
 }

@@ -1,0 +1,32 @@
+// The two conversions. Each reads its own output back before returning it, so that a bug stops the
+// program and can't change a notice unseen.
+import ./horizontal
+import ./reading
+import ./setting { Style }
+import ./tables { Punctuation }
+
+pub fn to_vertical(text: Str, style: Style) -> Text {
+  claim if succeeds {
+    reading.read_grid(result, style.punctuation) == horizontal.parse(text)
+  }
+
+  blocks = horizontal.parse(text)
+  grid = setting.set_grid(blocks, style)
+  read_back = reading.read_grid(grid, style.punctuation) catch _ { panic("the grid can't be read") }
+  if read_back != blocks { panic("the grid reads back as a different notice") }
+
+  grid
+}
+
+pub fn to_horizontal(grid: Str, punctuation: Punctuation) -> Text {
+  claim if succeeds {
+    horizontal.parse(result) == reading.read_grid(grid, punctuation)
+  }
+
+  blocks = reading.read_grid(grid, punctuation)
+  text = horizontal.write(blocks)
+  read_back = horizontal.parse(text) catch _ { panic("the text can't be parsed") }
+  if read_back != blocks { panic("the text parses as a different notice") }
+
+  text
+}

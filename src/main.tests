@@ -1,0 +1,64 @@
+// These tests run the real main on a simulated machine.
+import server/scenarios { CommandResult, run_command, write_file }
+
+const text = "｜森《もり》様。\n［＃改ページ］\n10時\n"
+const grid = "森も\n\u{3000}り\n様\n︒\n\u{c}\n10\n時\n"
+
+fn with_tool(scene: fn()) {
+  scenarios.run(main, autostart: false, files: [("text", text), ("grid", grid)], scene)
+}
+
+fn refused(message: Str) -> CommandResult {
+  CommandResult { exit_code: 1, stderr: "tategaki: {message}\n" }
+}
+
+test "each command takes a file or standard input" with scenarios {
+  with_tool(() => {
+    expect run_command("set text") == CommandResult { stdout: grid }
+    expect run_command("set", input: text) == CommandResult { stdout: grid }
+    expect run_command("read grid") == CommandResult { stdout: text }
+    expect run_command("read -", input: grid) == CommandResult { stdout: text }
+  })
+}
+
+test "a column has 20 cells unless --height says otherwise" with scenarios {
+  with_tool(() => {
+    expect run_command("set", input: "祭".repeat(20)).stdout == "祭\n".repeat(20)
+    expect run_command("set", input: "祭".repeat(21)).stdout.ends_with("<-\n")
+    expect run_command("set --height 1", input: "春秋").stdout
+      == "秋\u{3000}春\n\u{3000}\u{3000}<-\n"
+    expect run_command("set --height 9223372036854775807", input: "春秋").stdout == "春\n秋\n"
+  })
+}
+
+test "supplied tables replace the built-in ones" with scenarios {
+  with_tool(() => {
+    write_file("forms", "→ ↓\n")
+    write_file("starts", "秋\n")
+    expect run_command("set --punctuation forms", input: "→。").stdout == "↓\n。\n"
+    expect run_command("read --punctuation forms", input: "↓\n︒\n").stdout == "→︒\n"
+    expect run_command("set --height 2 --no-start starts", input: "。夏秋").stdout
+      == "夏\u{3000}︒\n秋\n\u{3000}\u{3000}<-\n"
+  })
+}
+
+test "a mistake exits with 1, names its file and line, and prints no notice" with scenarios {
+  with_tool(() => {
+    write_file("forms", "# forms\n→\n")
+    expect run_command("set text --punctuation forms")
+      == refused("forms: line 2: expected a character and its vertical form")
+    expect run_command("set", input: "春\n。")
+      == refused("standard input: line 2: 。 can't begin a column. Put a space before it")
+    expect run_command("read", input: [0x41, 0x0a, 0x8d, 0xd5])
+      == refused("standard input: line 2: this isn't UTF-8. Save the file as UTF-8")
+  })
+}
+
+test "a missing file or a wrong option exits with 2" with scenarios {
+  with_tool(() => {
+    expect run_command("read x")
+      == CommandResult { exit_code: 2, stderr: "tategaki: \"x\": no such file or folder\n" }
+    expect run_command("set text --height 0").exit_code == 2
+    expect run_command("").exit_code == 2
+  })
+}
