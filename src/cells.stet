@@ -13,9 +13,9 @@ pub table Mark  | text: Str {
   guide_divider | "--"
 }
 
-// A blank holds the space that it's drawn with, and may be only padding. A space that's held as a
-// glyph is drawn visibly, so it's always text.
-pub type Cell = blank(Text) | glyph(Text) | mark(Mark)
+// A blank is padding or a wide space, depending on where it is. A space that's held as a glyph is
+// drawn visibly, so it's always text.
+pub type Cell = blank | glyph(Text) | mark(Mark)
 
 // A form feed, which also starts a new sheet on a printer.
 pub const page_break = "\u{c}"
@@ -23,14 +23,13 @@ pub const page_break = "\u{c}"
 const visible_wide_space = "__"
 const visible_narrow_space = ".."
 
-pub fn padding() -> Cell { :blank(glyph.wide_space) }
-
 pub fn Cell.printed(self) -> Text {
   match self {
+    :blank => glyph.wide_space
     :mark(mark) => mark.text
     :glyph(text) if text == glyph.wide_space => visible_wide_space
     :glyph(" ") => visible_narrow_space
-    :glyph(text) | :blank(text) => unicode.pad_end(text, 2)
+    :glyph(text) => unicode.pad_end(text, 2)
   }
 }
 
@@ -72,7 +71,7 @@ pub fn problem_at(line: Int, cell_index: Int, message: Str) -> Problem {
 // Returns the cell that the characters begin with, and how many of them it takes.
 fn first_cell(characters: [Str]) -> (Cell, Int)? {
   first = characters[0]
-  if first == glyph.wide_space { return (padding(), 1) }
+  if first == glyph.wide_space { return (:blank, 1) }
   if characters.size == 1 or unicode.display_width(first) == 2 or is_typed_wide(characters) {
     return (:glyph(first), 1)
   }
@@ -91,7 +90,7 @@ fn is_typed_wide(characters: [Str]) -> Bool {
 
 fn cell_of_halves(left: Str, right: Str) -> Cell? {
   both = "{left}{right}"
-  if both == "  " { return :blank(" ") }
+  if both == "  " { return :blank }
   if right == " " { return :glyph(left) }
   if glyph.is_number(both) { return :glyph(both) }
   if both == visible_wide_space { return :glyph(glyph.wide_space) }

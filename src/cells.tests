@@ -1,19 +1,12 @@
 test "a row is divided by width" {
-  expect parse_row("祭12　A   <-5", 1) == [
-    :glyph("祭"),
-    :glyph("12"),
-    padding(),
-    :glyph("A"),
-    :blank(" "),
-    :mark(:continues),
-    :glyph("5"),
-  ]
+  expect parse_row("祭12　A   <-5", 1)
+    == [:glyph("祭"), :glyph("12"), :blank, :glyph("A"), :blank, :mark(:continues), :glyph("5")]
   expect parse_row("祭 \u{3000} ", 1) == [:glyph("祭")]
 }
 
 test "a symbol is one cell, whether or not it's padded" {
   expect parse_row(each("※ ○ 祭", "※○祭"), 1) == [:glyph("※"), :glyph("○"), :glyph("祭")]
-  expect parse_row(each("※   祭", "※  祭"), 1) == [:glyph("※"), :blank(" "), :glyph("祭")]
+  expect parse_row(each("※   祭", "※  祭"), 1) == [:glyph("※"), :blank, :glyph("祭")]
 }
 
 test "a row that's half a cell out of line is refused" {
@@ -27,7 +20,7 @@ test "a row that's half a cell out of line is refused" {
 expect parse_row("春\t祭", 3) fails Problem { line: 3, message: "U+0009 can't be set in a cell" }
 
 test "any two cells are two wide each, and read back side by side" {
-  var samples: List<Cell> = [padding(), :blank(" ")]
+  var samples: List<Cell> = [:blank]
   for text in ["祭", "1", "23", "-", "<", "|", "_", ".", "※", "ｱ", "ｶﾞ", "🇯🇵", " ", "\u{3000}"] {
     samples.push(:glyph(text))
   }

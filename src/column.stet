@@ -7,7 +7,7 @@ import ./cells { Cell }
 import ./glyph
 import ./notice { GuidedWord, Piece }
 
-pub data Row { text: Cell = cells.padding(), guide: Cell = cells.padding() }
+pub data Row { text: Cell = :blank, guide: Cell = :blank }
 
 // A mistake at an index in a column's rows, in its text or else in its guide.
 pub data Mistake { row: Int, is_in_guide: Bool, message: Text }
@@ -49,9 +49,7 @@ pub fn draw(pieces: [Piece]) -> List<Row> {
     if needs_divider(pieces[..at], piece) { rows.push(Row { guide: :mark(:guide_divider) }) }
     match piece {
       // A blank at the foot of a column would be taken for padding.
-      :plain(text) if glyph.is_space(text) and at < pieces.size - 1 => {
-        rows.push(Row { text: :blank(text) })
-      }
+      :plain(text) if text == glyph.wide_space and at < pieces.size - 1 => rows.push(Row {})
       :plain(text) => rows.push(Row { text: :glyph(text) })
       :guided(guided) => rows.append(draw_guided(guided))
     }
@@ -62,14 +60,15 @@ pub fn draw(pieces: [Piece]) -> List<Row> {
 
 spec fn shows(cell: Cell, wanted: Str) -> Bool {
   match cell {
-    :glyph(text) | :blank(text) => text == wanted
+    :glyph(text) => text == wanted
+    :blank => wanted == glyph.wide_space
     :mark(_) => false
   }
 }
 
 fn draw_guided(guided: GuidedWord) -> List<Row> {
   List.filled_by(guided_height(guided), at => Row {
-    text: if at < guided.word.size { :glyph(guided.word[at]) } else { cells.padding() },
+    text: if at < guided.word.size { :glyph(guided.word[at]) } else { :blank },
     guide: if at < guided.guide.size { :glyph(guided.guide[at]) } else { :mark(:guide_extends) },
   })
 }
@@ -98,7 +97,7 @@ fn read_plain(row: Row, at: Int) -> Text? {
   if row.guide is :mark(mark) and mark != :guide_divider { fail stray_mark(mark, at, true) }
   match row.text {
     :glyph(text) => text
-    :blank(space) => if row.guide is :blank(_) { space } else { none }
+    :blank => if row.guide is :blank { glyph.wide_space } else { none }
     :mark(mark) => fail stray_mark(mark, at, false)
   }
 }
@@ -108,7 +107,7 @@ fn read_guided(rows: [Row], top: Int) -> GuidedWord {
   for offset, row in rows {
     match row.text {
       :glyph(text) => word.push(text)
-      :blank(_) => {}
+      :blank => {}
       :mark(mark) => fail stray_mark(mark, top + offset, false)
     }
 

@@ -14,10 +14,7 @@ fn read_picture(picture: Str) -> Text {
   var rows = List<Row>()
   for part in picture.split('/') {
     pair = cells.parse_row(part, 1)
-    rows.push(Row {
-      text: pair.get(0) else cells.padding(),
-      guide: pair.get(1) else cells.padding(),
-    })
+    rows.push(Row { text: pair.get(0) else :blank, guide: pair.get(1) else :blank })
   }
 
   horizontal.write_line(read_pieces(rows))
@@ -30,6 +27,7 @@ table Drawing   | text: Str                      | picture: Str {
   two_guides    | "｜森《もり》｜茂《しげる》"   | "森も/　り/　--/茂し/　げ/　る"
   space_between | "｜森《もり》　｜茂《しげる》" | "森も/　り//茂し/　げ/　る"
   space_within  | "｜森　茂《もり しげる》"      | "森も/__り/茂../　し/　げ/　る"
+  narrow_space  | "春 秋"                        | "春/../秋"
   outer_spaces  | "　祭\u{3000}　"               | "/祭//__"
 }
 

@@ -4,8 +4,6 @@ import unicode
 
 pub const wide_space = "\u{3000}"
 
-pub fn is_space(glyph: Str) -> Bool { glyph == " " or glyph == wide_space }
-
 // Returns true for one or two ASCII digits.
 pub fn is_number(glyph: Str) -> Bool {
   1 <= glyph.size <= 2 and glyph.bytes.all(byte => byte.is_digit())
@@ -23,9 +21,12 @@ pub fn first_char(glyph: Str) -> Char {
 pub fn fits_a_cell(character: Str) -> Bool {
   if character.char_list().any(c => c.is_unsafe_to_print()) { return false }
 
-  unicode.char_width(first_char(character)) > 0
+  // A Hangul syllable takes on every kind of mark, and loose Hangul vowels too. The other ways to
+  // join all show when the character is next to itself, or its first code point is before a space.
+  first = first_char(character)
+  unicode.char_width(first) > 0
     and unicode.display_width(character) <= 2
-    and unicode.grapheme_count(" {character}{character} ") == 4
+    and unicode.grapheme_count("가{character}{character} {first} ") == 6
 }
 
 // Says why a character was refused. It's named by its code points, since it may be invisible.
@@ -40,7 +41,7 @@ test "a cell holds any visible character, however many code points it has" {
 
 test "a cell can't hold what is invisible or joins its neighbor" {
   expect not fits_a_cell(
-    each("\t", "\r", "\u{200b}", "\u{3099}", "ﾞ", "🇯", "🏮\u{200d}", "\u{1100}")
+    each("\t", "\r", "\u{200b}", "\u{3099}", "ﾞ", "🇯", "🏮\u{200d}", "\u{1100}", "\u{d4e} ")
   )
 }
 

@@ -39,9 +39,9 @@ fn turned_back(cell: Cell, punctuation: Punctuation) -> Cell {
 
 fn Page.add_row(edit self, line: Int, row: [Cell]) {
   for index, cell in row {
-    if cell == cells.padding() { continue }
+    if cell is :blank { continue }
     @strips.grow_to(index + 2, [])  // Even the rightmost text has a strip for its guides.
-    @strips[index].grow_to(line - @top, cells.padding())
+    @strips[index].grow_to(line - @top, :blank)
     @strips[index].push(cell)
   }
 }
@@ -59,7 +59,7 @@ fn Page.read_lines(self) -> List<Block> {
 fn Page.columns_from_left(self) -> List<Column> {
   var columns = List<Column>(), index = 0, gap = 0
   while index < @strips.size {
-    if @strips[index].all(cell => cell is :blank(_)) {
+    if @strips[index].is_empty() {
       gap += 1
       index += 1
       continue
@@ -85,15 +85,14 @@ fn Page.read_column(self, index: Int) -> Column {
   text = @strips[index]
   guides = @strips[index + 1]
   var rows = List.filled_by(max(text.size, guides.size), at => Row {
-    text: text.get(at) else cells.padding(),
-    guide: guides.get(at) else cells.padding(),
+    text: text.get(at) else :blank,
+    guide: guides.get(at) else :blank,
   })
 
-  drop_padding(edit rows)
-  continues = rows.last() is some(Row { text: :mark(:continues), guide: :blank(_) })
-  if continues or rows.last() is some(Row { text: :mark(:empty_line), guide: :blank(_) }) {
+  continues = rows.last() is some(Row { text: :mark(:continues), guide: :blank })
+  if continues or rows.last() is some(Row { text: :mark(:empty_line), guide: :blank }) {
     _ = rows.pop()
-    drop_padding(edit rows)
+    while rows.last() is some(Row { text: :blank, guide: :blank }) { _ = rows.pop() }
   }
 
   pieces = column.read_pieces(rows) catch mistake {
@@ -102,8 +101,4 @@ fn Page.read_column(self, index: Int) -> Column {
   }
 
   Column { pieces, continues }
-}
-
-fn drop_padding(edit rows: List<Row>) {
-  while rows.last() is some(Row { text: :blank(_), guide: :blank(_) }) { _ = rows.pop() }
 }

@@ -69,8 +69,8 @@ type PrintedRow { text: Text = "", cell_count: Int = 0 }
 fn PrintedRow.put(edit self, index: Int, cell: Cell) {
   require index >= @cell_count
 
-  if cell == cells.padding() { return }
-  @text.add(cells.padding().printed().repeat(index - @cell_count))
+  if cell is :blank { return }
+  @text.add(Cell.blank.printed().repeat(index - @cell_count))
   @text.add(cell.printed())
   @cell_count = index + 1
 }
