@@ -1,0 +1,43 @@
+#!/bin/sh
+# Runs the built program, $PROGRAM, in an empty folder: through a pipe, and on large notices.
+set -eu
+
+# Sets a file with the given height, and checks that it reads back the same.
+round_trip() {
+  "$PROGRAM" set --height "$2" "$1" > grid
+  "$PROGRAM" read grid > back
+  cmp "$1" back
+}
+
+# Prints its first argument many times, with no line breaks added.
+repeat() {
+  yes "$1" | head -n "$2" | tr -d '\n'
+}
+
+printf '｜森《もり》様。\n10時\n' > notice
+printf '10　森も\n時　　り\n　　様\n　　︒\n' > expected
+"$PROGRAM" set < notice > grid
+diff expected grid
+"$PROGRAM" set notice | "$PROGRAM" read | diff notice -
+
+code=0
+"$PROGRAM" set --height 1 notice > out 2> err || code=$?
+test "$code" = 1
+test ! -s out
+grep -qF 'notice: line 1: ｜森《もり》 has to stay in one column, which needs --height 2' err
+
+# 20,000 pages.
+page='　10月15日、｜神楽《かぐら》を奉納します。
+宮司　｜山田《やまだ》｜薫《かおる》
+［＃改ページ］'
+yes "$page" | head -n 60000 > pages
+round_trip pages 10
+
+# One line of 2 MB, as many short columns and as a single tall one.
+{ repeat '宮司｜山田《やまだ》様、10時。' 50000; echo; } > line
+round_trip line 5
+round_trip line 1000000
+
+# A tall column at the left of very many short ones must not cost their product.
+{ yes '春' | head -n 100000; repeat '秋' 100000; echo; } > ragged
+round_trip ragged 100000
