@@ -18,3 +18,21 @@
 4. A two-digit number in one cell stays in one cell.
 5. No column is taller than I asked, and a notice is only refused as too tall if it can't fit.
 6. What can't be converted faithfully is refused, with its place, and nothing is printed.
+
+## Other rules that a user would notice
+- Output has LF line endings, a final newline and no byte order mark, whatever the input had. A
+  backslash that wasn't needed, as in `1\2\3`, isn't written back.
+- A column is filled as far as it can be. A forbidden character takes the character or guided word
+  before it to the next column, and never hangs below the last row.
+- A number of three or more digits may break between columns.
+- A page is as wide as its text needs. Page breaks are never added, and no line crosses one.
+- Tabs, invisible characters and characters that join their neighbors, such as a stray accent, are
+  refused, since they can't have a cell.
+- A vertical form such as ︒ is refused in horizontal text, since it would read back as 。, unless the
+  table gives it a form of its own. No two characters in a table may have the same vertical form.
+- The no-start table may list a character in either form, and that forbids both. It applies to the
+  main text, and not to a guide's first character.
+- A grid's left and right margins are ignored, and so is one extra blank column between two lines.
+  Blanks above a column's text are read as spaces.
+- A symbol such as ※ or ○ is set with a space after it, as most terminals need. It's read with or
+  without one, since Japanese editors show it wide.
