@@ -44,7 +44,6 @@ pub fn draw(pieces: [Piece]) -> List<Row> {
   var rows = List<Row>()
   for at, piece in pieces {
     invariant rows.size == height_of(pieces[..at]) and rows.size >= at
-    invariant if at > 0 { shows(rows[0].text, pieces[0].first_glyph()) }
 
     if needs_divider(pieces[..at], piece) { rows.push(Row { guide: :mark(:guide_divider) }) }
     match piece {

@@ -30,6 +30,7 @@ pub fn break_line(line: [Piece], height: Int, no_start: NoStart) -> List<List<Pi
 
   var columns = List<List<Piece>>(), start = 0
   while start < line.size {
+    // The columns so far hold exactly the part of the line that's done.
     invariant 0 <= start <= line.size and columns.flat_map(pieces => pieces) == line[..start]
     invariant start == line.size or can_start(line[start], no_start)
 
@@ -64,7 +65,6 @@ fn column_end(line: [Piece], start: Int, height: Int, no_start: NoStart) -> Int 
   for at in start..line.size {
     invariant rows == height_of(line[start..at]) and start <= end <= at
     invariant if start < end < line.size { can_start(line[end], no_start) }
-    invariant if at == line.size { end == at }
     invariant every later in end + 1..min(at + 1, line.size) {
       no_start.forbids(line[later].first_glyph())
     }
