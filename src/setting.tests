@@ -55,3 +55,11 @@ test "what can't be set is refused, with its line" {
     message: "﹁ is the vertical form of 「, and would read back as that",
   }
 }
+
+test "a vertical stop with a variation selector doesn't begin a column" {
+  expect set_text("春あ︒\u{fe00}", 2) == "あ・春\n︒\u{fe00}\n・・<-\n"
+  expect set_text("あ︒\u{fe00}", 1) fails Problem {
+    line: 1,
+    message: "あ︒\u{fe00} has to stay in one column, which needs --height 2 or more",
+  }
+}

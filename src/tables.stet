@@ -9,6 +9,7 @@ const built_in_no_start: Str = embed "../tables/no-start.txt"
 // The forms that characters take in a column.
 pub type Punctuation { verticals: Map<Text, Text>, horizontals: Map<Text, Text> }
   claim every across, down in @verticals { @horizontals.get(down) == across }
+  claim every down, across in @horizontals { @verticals.get(across) == down }
 
 pub fn Punctuation.built_in() -> Punctuation {
   Punctuation.parse(built_in_punctuation) catch _ { panic("the built-in table is valid") }
@@ -50,29 +51,64 @@ pub fn Punctuation.to_vertical(self, across: Str) -> Text? {
 
 pub fn Punctuation.to_horizontal(self, down: Str) -> Text { @horizontals.get(down) else down }
 
-// The characters that can't begin a column.
-pub type NoStart { characters: Set<Text> }
+// The characters that can't begin a column. The table may list one in either of its forms, and that
+// forbids both.
+pub type NoStart { listed: Set<Text>, pub readonly punctuation: Punctuation }
 
 pub fn NoStart.built_in(punctuation: Punctuation) -> NoStart {
   NoStart.parse(built_in_no_start, punctuation) catch _ { panic("the built-in table is valid") }
 }
 
-// The table may list a character in either of its forms, and that forbids both.
 pub fn NoStart.parse(text: Str, punctuation: Punctuation) -> NoStart {
-  var characters = Set<Text>()
-  for index, row in text.lines() {
-    for character in characters_in(row, index + 1) {
-      characters.add(character)
-      characters.add(punctuation.to_horizontal(character))
-    }
-  }
-
-  NoStart { characters }
+  var listed = Set<Text>()
+  for index, row in text.lines() { listed.extend(characters_in(row, index + 1)) }
+  NoStart { listed, punctuation }
 }
 
-// A glyph is also forbidden if its first code point is, so a variation selector can't hide it.
+// A variation selector or an accent doesn't make a glyph a different character.
+spec fn is_variant(text: Str, character: Str) -> Bool {
+  text == character or text.first_chars(1) == character
+}
+
+// True if a glyph of horizontal text is a listed character, or the horizontal form of one.
+spec fn NoStart.forbids_across(self, text: Str) -> Bool {
+  any listed in @listed {
+    is_variant(text, listed)
+      or (@punctuation.horizontals.get(listed) is some(across) and is_variant(text, across))
+  }
+}
+
+// True if a glyph in a grid is a listed character, or the vertical form of one.
+pub spec fn NoStart.forbids_down(self, text: Str) -> Bool {
+  any listed in @listed {
+    is_variant(text, listed)
+      or (@punctuation.verticals.get(listed) is some(down) and is_variant(text, down))
+  }
+}
+
+// Judges a glyph of horizontal text both as it's written and as it will be printed. One set of all
+// the forms wouldn't do: ｜ is the vertical form of ー, but as text it's printed ￣, and is
+// allowed.
 pub fn NoStart.forbids(self, text: Str) -> Bool {
-  @characters.has(text) or @characters.has("{glyph.first_char(text)}")
+  claim result
+    == (@forbids_across(text)
+      or (@punctuation.to_vertical(text) is some(down) and @forbids_down(down)))
+
+  // Most glyphs have just one form.
+  base = text.first_chars(1)
+  if base == text and not @punctuation.verticals.has(text) { return @listed.has(text) }
+
+  if @lists_across(text) or @lists_across(base) { return true }
+  down = @punctuation.to_vertical(text) else return false
+  @lists_down(down) or @lists_down(down.first_chars(1))
+}
+
+fn NoStart.lists_across(self, across: Str) -> Bool {
+  @listed.has(across) or (@punctuation.verticals.get(across) is some(down) and @listed.has(down))
+}
+
+fn NoStart.lists_down(self, down: Str) -> Bool {
+  @listed.has(down) or @listed.has(@punctuation.to_horizontal(down))
 }
 
 fn characters_in(row: Str, line: Int) -> List<Text> {

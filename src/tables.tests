@@ -32,3 +32,19 @@ test "the built-in tables are valid" {
   expect punctuation.to_vertical("「") == "﹁"
   expect no_start.forbids("」") and not no_start.forbids("「")
 }
+
+test "a variation selector hides neither form, whichever is listed" {
+  no_start = NoStart.parse(each("。", "︒"), Punctuation.parse("。 ︒"))
+  expect no_start.forbids(each("。", "。\u{fe00}", "︒\u{fe00}"))
+}
+
+test "a character is forbidden if it would be printed as a variant of a listed one" {
+  no_start = NoStart.parse(each("。", "︒"), Punctuation.parse("。 ︒\n． ︒\u{fe00}"))
+  expect no_start.forbids("．")
+}
+
+test "a listed character's vertical form is allowed as text, if it's printed as something else" {
+  no_start = NoStart.parse("ー", Punctuation.parse("ー ｜\n｜ ￣"))
+  expect not no_start.forbids("｜")
+  expect no_start.forbids("｜\u{fe00}")
+}
