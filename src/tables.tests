@@ -48,3 +48,62 @@ test "a listed character's vertical form is allowed as text, if it's printed as 
   expect not no_start.forbids("｜")
   expect no_start.forbids("｜\u{fe00}")
 }
+
+// Returns every character that passes the test, in the order of their code points.
+fn characters_where(passes: fn(Str) -> Bool) -> Text {
+  var found = ""
+  for code in 0..=0x10ffff {
+    if Char.of(u32(code)) is some(c) and passes("{c}") { found.push_char(c) }
+  }
+
+  found
+}
+
+test "the built-in punctuation table turns these characters, and no others" {
+  set_time_limit(120s)
+
+  // The vertical forms look alike, so they're given by their places in Unicode's charts. Each run
+  // of characters has its forms at consecutive code points.
+  runs: List<(Str, u32)> = [
+    ("，、。：；", 0xfe10),
+    ("〖〗…", 0xfe17),
+    ("‥―", 0xfe30),
+    ("＿", 0xfe33),
+    ("（）\u{ff5b}\u{ff5d}〔〕【】《》〈〉「」『』", 0xfe35),
+    ("［］", 0xfe47),
+    ("ー", 0xff5c),
+    ("｜", 0xffe3),
+  ]
+
+  punctuation = Punctuation.built_in()
+  for (characters, first_form) in runs {
+    for offset, across in characters.char_list() {
+      down = Char.of(first_form + u32(offset)) else panic("each form is a character")
+      expect punctuation.to_vertical("{across}") == "{down}"
+      expect punctuation.to_horizontal("{down}") == "{across}"
+    }
+  }
+
+  turned = characters_where(text => punctuation.to_vertical(text) is some(down) and down != text)
+  expect turned.char_list() == runs.flat_map(run => run.0.char_list()).sorted()
+}
+
+test "the built-in no-start table forbids these characters, and no others" {
+  set_time_limit(120s)
+
+  stops = "、。，．：；！？‼⁇⁈⁉,.:;!?｡､"
+  closers = "）］\u{ff5d}〕】〗〙〉》」』\u{301f}’”)]}｣"
+  lengtheners = "ーｰ〜～"
+  repeaters = "々〻ゝゞヽヾ"
+  voicing_marks = "゛゜"
+  small_kana = "ぁぃぅぇぉっゃゅょゎゕゖァィゥェォッャュョヮヵヶｧｨｩｪｫｯｬｭｮ"
+  wanted = "{stops}{closers}{lengtheners}{repeaters}{voicing_marks}{small_kana}"
+
+  punctuation = Punctuation.built_in()
+  no_start = NoStart.built_in(punctuation)
+  expect characters_where(text => no_start.forbids(text)).char_list() == wanted.char_list().sorted()
+  for across in wanted.chars {
+    down = punctuation.to_vertical("{across}") else panic("each can be set")
+    expect no_start.forbids("{across}\u{fe00}") and no_start.forbids("{down}\u{fe00}")
+  }
+}
