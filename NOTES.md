@@ -33,6 +33,7 @@
 - The no-start table may list a character in either form, and that forbids both, with or without a
   variation selector or an accent. It applies to the main text, and not to a guide's first
   character. Listing ー doesn't forbid the text `\｜`, which is printed as ￣.
+- A digit in the no-start table also forbids the two-digit cells that begin with it.
 - Punctuation that has a variation selector is only turned if the table lists it with that selector.
 - A grid's left and right margins are ignored, and so is one extra blank column between two lines.
   Blanks above a column's text are read as spaces.

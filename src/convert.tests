@@ -1,90 +1,9 @@
 import unicode
-import ./notice { Problem }
 import ./tables { NoStart }
 
 fn style_of(height: Int) -> Style {
   punctuation = Punctuation.built_in()
   Style { height, punctuation, no_start: NoStart.built_in(punctuation) }
-}
-
-// What the model knows of each word: how it's written, and the cells that it takes in a column,
-// with a comma between them. ・ stands for padding.
-table Word    | text: Str          | down: Str  | guide: Str = "" | is_forbidden: Bool = false {
-  kanji       | "祭"               | "祭"
-  letter      | "A"                | "A "
-  bracket     | "「"               | "﹁"
-  stop        | "。"               | "︒"       | ""              | true
-  small_kana  | "ッ"               | "ッ"       | ""              | true
-  date        | "10月"             | "10,月"
-  long_guide  | "｜森《もり》"     | "森,・"    | "も,り"
-  short_guide | "｜百舌鳥《もず》" | "百,舌,鳥" | "も,ず,||"
-}
-
-// Rows that can't be parted. Each has a cell of text and a cell of guide.
-data Unit { rows: List<Text>, is_guided: Bool, is_forbidden: Bool }
-
-fn units_of(word: Word) -> List<Unit> {
-  down = word.down.split(',').list()
-  if word.guide == "" {
-    return down.map(cell => Unit {
-      rows: ["{cell}・"],
-      is_guided: false,
-      is_forbidden: word.is_forbidden,
-    })
-  }
-
-  guide = word.guide.split(',').list()
-  rows = List.filled_by(down.size, at => "{down[at]}{guide[at]}")
-  [Unit { rows, is_guided: true, is_forbidden: false }]
-}
-
-fn rows_of(units: [Unit]) -> List<Text> {
-  var rows = List<Text>()
-  for at, unit in units {
-    if at > 0 and unit.is_guided and units[at - 1].is_guided { rows.push("・--") }
-    rows.extend(unit.rows)
-  }
-
-  rows
-}
-
-// Sets one line by trying every end for each column. Returns none if it can't be set.
-fn model_grid(units: [Unit], height: Int) -> Text? {
-  if units[0].is_forbidden { return none }
-  var columns = List<List<Text>>(), rest = units
-  while not rest.is_empty() {
-    end = try List.filled_by(rest.size, at => at + 1).last_where(size => {
-      rows_of(rest[..size]).size <= height and (size == rest.size or not rest[size].is_forbidden)
-    })
-
-    columns.insert(0, rows_of(rest[..end]))
-    rest = rest[end..]
-  }
-
-  var grid = ""
-  for at in 0..(try columns.map(rows => rows.size).max()) {
-    var row = columns.map(rows => rows.get(at) else "・・").join("")
-    while row.ends_with("・") or row.ends_with(" ") { _ = row.pop() }
-    grid.add("{row}\n")
-  }
-
-  if columns.size > 1 {
-    grid.add("・・{List.filled(columns.size - 1, "<-").join("・")}\n")
-  }
-
-  grid.replace("・", "\u{3000}")
-}
-
-type SmallHeight = Int where 1 <= it <= 12
-
-test "a line is set as the model sets it" (first: Word, more: List<Word>, height: SmallHeight) {
-  words = [first] + more
-  text = words.map(word => word.text).join("")
-  if model_grid(words.flat_map(word => units_of(word)), height) is some(grid) {
-    expect to_vertical(text, style_of(height)) == grid
-  } else {
-    expect to_vertical(text, style_of(height)) fails Problem { line: 1, .. }
-  }
 }
 
 // Text that could be mistaken for padding, a mark, a guide or markup. All of it can be set.

@@ -1,0 +1,171 @@
+// Compares whole grids with those of a slow model, which shares no code with the program.
+import ./convert
+import ./setting { Style }
+import ./tables { NoStart, Punctuation }
+
+// What the model knows of each word: how it's written, and the cells that it takes in a column
+// before they're turned, with a comma between them. ・ stands for padding.
+table Word     | text: Str          | cells: Str | guide: Str = "" {
+  kanji        | "祭"               | "祭"
+  letter       | "A"                | "A "
+  narrow_space | " "                | ".."
+  bracket      | "「"               | "「"
+  stop         | "。"               | "。"
+  hidden_stop  | "︒\u{fe00}"       | "︒\u{fe00}"
+  small_kana   | "ッ"               | "ッ"
+  arrow        | "→"                | "→ "
+  date         | "10月"             | "10,月"
+  year         | "2027年"           | "2 ,0 ,2 ,7 ,年"
+  long_guide   | "｜森《もり》"     | "森,・"    | "も,り"
+  short_guide  | "｜百舌鳥《もず》" | "百,舌,鳥" | "も,ず,||"
+  turned_guide | "｜「20《→。》"    | "「,20"    | "→ ,。"
+}
+
+// The cells that each pair of tables turns, and those that it keeps from the top of a column.
+table Tables | turns: Str          | forbids: Str {
+  built_in   | "「=﹁,。=︒"       | "︒,︒\u{fe00},ッ"
+  supplied   | "→ =↓ ,。=︒,A =Ａ" | "︒,︒\u{fe00},↓ ,森,10"
+  empty      | ""                  | ""
+}
+
+fn Tables.style(self, height: Int) -> Style {
+  punctuation = match self {
+    :built_in => Punctuation.built_in()
+    :supplied => Punctuation.parse("→ ↓\n。 ︒\nA Ａ")
+    :empty => Punctuation.parse("")
+  }
+
+  no_start = match self {
+    :built_in => NoStart.built_in(punctuation)
+    :supplied => NoStart.parse("︒ → 森 1", punctuation)
+    :empty => NoStart.parse("", punctuation)
+  }
+
+  Style { height, punctuation, no_start }
+}
+
+fn Tables.turn(self, cell: Str) -> Text {
+  @turns.split(',').filter_map(pair => pair.strip_prefix("{cell}=")).first() else cell
+}
+
+// Rows that can't be parted. Each has a cell of text and a cell of guide.
+data Unit { rows: List<Text>, is_guided: Bool, is_forbidden: Bool }
+
+fn Tables.unit(self, cells: [Str], guide: [Str]) -> Unit {
+  Unit {
+    rows: List.filled_by(cells.size, at => @turn(cells[at]) + @turn(guide.get(at) else "・")),
+    is_guided: not guide.is_empty(),
+    is_forbidden: @forbids.split(',').has(@turn(cells[0])),
+  }
+}
+
+fn Tables.units_of(self, word: Word) -> List<Unit> {
+  cells = word.cells.split(',').list()
+  if word.guide == "" { return cells.map(cell => @unit([cell], [])) }
+  [@unit(cells, word.guide.split(',').list())]
+}
+
+fn rows_of(units: [Unit]) -> List<Text> {
+  var rows = List<Text>()
+  for at, unit in units {
+    if at > 0 and unit.is_guided and units[at - 1].is_guided { rows.push("・--") }
+    rows.extend(unit.rows)
+  }
+
+  rows
+}
+
+data Column { rows: List<Text> = [], continues: Bool = false }
+
+// Sets one line by trying every end for each column. Returns none if it can't be set.
+fn model_line(units: [Unit], height: Int) -> List<Column>? {
+  if units.is_empty() { return [Column {}] }
+  if units[0].is_forbidden { return none }
+  var columns = List<Column>(), rest = units
+  while not rest.is_empty() {
+    end = try List.filled_by(min(rest.size, height), at => at + 1).last_where(size => {
+      rows_of(rest[..size]).size <= height and (size == rest.size or not rest[size].is_forbidden)
+    })
+
+    columns.push(Column { rows: rows_of(rest[..end]), continues: end < rest.size })
+    rest = rest[end..]
+  }
+
+  columns
+}
+
+fn model_page(from_right: [Column]) -> Text {
+  if from_right.is_empty() { return "" }
+  var columns = from_right.reversed()
+  for edge in [0, columns.size - 1] {
+    if columns[edge].rows.is_empty() { columns[edge].rows.push("[]・") }
+  }
+
+  var rows = List<Text>()
+  while columns.any(one => one.rows.size > rows.size) {
+    rows.push(columns.map(one => one.rows.get(rows.size) else "・・").join(""))
+  }
+
+  footer = columns.map(one => if one.continues { "<-・" } else { "・・" }).join("")
+  if footer.contains("<-") { rows.push(footer) }
+  for edit row in rows {
+    while row.ends_with("・") or row.ends_with(" ") { _ = row.pop() }
+  }
+
+  "{rows.join("\n")}\n".replace("・", "\u{3000}")
+}
+
+type Line = words(List<Word>) | empty | page_break
+type Lines = List<Line> where it.size <= 16
+type SmallHeight = Int where 1 <= it <= 12
+
+// A line that the model can't set has to be refused. It's then left out, so that one such line
+// doesn't keep the rest from being compared.
+fn compare(lines: [Line], height: Int, tables: Tables) {
+  style = tables.style(height)
+  var text = "", pages: List<List<Column>> = [[]]
+  for line in lines {
+    if line is :page_break {
+      text.add("［＃改ページ］\n")
+      pages.push([])
+      continue
+    }
+
+    words: List<Word> = if line is :words(all) { all } else { [] }
+    longer = "{text}{words.map(word => word.text).join("")}\n"
+    if model_line(words.flat_map(word => tables.units_of(word)), height) is some(columns) {
+      text = longer
+      pages[pages.size - 1].extend(columns)
+    } else {
+      expect refused_line(longer, style) == longer.lines().size
+    }
+  }
+
+  grid = pages.map(page => model_page(page)).join("\u{c}\n")
+  expect convert.to_vertical(text, style) == grid
+  expect convert.to_horizontal(grid, style.punctuation) == text
+}
+
+fn refused_line(text: Str, style: Style) -> Int? {
+  _ = convert.to_vertical(text, style) catch problem { return problem.line }
+  none
+}
+
+test "a notice is set as the model sets it" (lines: Lines, height: SmallHeight) {
+  for tables in Tables.all { compare(lines, height, tables) }
+}
+
+test "a line is set as the model sets it" (words: List<Word>, height: SmallHeight) {
+  for tables in Tables.all { compare([:words(words)], height, tables) }
+}
+
+test "every three words are set as the model sets them, in short columns" {
+  set_time_limit(120s)
+  tables = each(Tables.all)
+  height = each(1..=5)
+  for first in Word.all {
+    for second in Word.all {
+      compare(Word.all.map(third => Line.words([first, second, third])), height, tables)
+    }
+  }
+}
