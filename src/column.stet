@@ -81,7 +81,7 @@ pub fn read_pieces(rows: [Row]) -> List<Piece> {
       pieces.push(:guided(read_guided(rows[at..at + guide_size], at)))
       at += guide_size
     } else {
-      if read_plain(rows[at], at) is some(text) { pieces.push(:plain(text)) }
+      if read_plain(rows, at) is some(text) { pieces.push(:plain(text)) }
       at += 1
     }
   }
@@ -91,9 +91,19 @@ pub fn read_pieces(rows: [Row]) -> List<Piece> {
 
 fn is_part_of_guide(cell: Cell) -> Bool { cell is :glyph(_) | :mark(:guide_extends) }
 
+fn divides_guides(rows: [Row], at: Int) -> Bool {
+  0 < at < rows.size - 1
+    and rows[at].guide is :mark(:guide_divider)
+    and is_part_of_guide(rows[at - 1].guide)
+    and is_part_of_guide(rows[at + 1].guide)
+}
+
 // Returns none for a row that only divides two guides.
-fn read_plain(row: Row, at: Int) -> Text? {
-  if row.guide is :mark(mark) and mark != :guide_divider { fail stray_mark(mark, at, true) }
+fn read_plain(rows: [Row], at: Int) -> Text? {
+  require 0 <= at < rows.size
+
+  row = rows[at]
+  if row.guide is :mark(mark) and not divides_guides(rows, at) { fail stray_mark(mark, at, true) }
   match row.text {
     :glyph(text) => text
     :blank => if row.guide is :blank { glyph.wide_space } else { none }

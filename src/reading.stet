@@ -90,7 +90,9 @@ fn Page.read_column(self, index: Int) -> Column {
   })
 
   continues = rows.last() is some(Row { text: :mark(:continues), guide: :blank })
-  if continues or rows.last() is some(Row { text: :mark(:empty_line), guide: :blank }) {
+  is_empty_line = rows.last() is some(Row { text: :mark(:empty_line), guide: :blank })
+    and rows[..rows.size - 1].all(row => row == Row {})
+  if continues or is_empty_line {
     _ = rows.pop()
     while rows.last() is some(Row { text: :blank, guide: :blank }) { _ = rows.pop() }
   }

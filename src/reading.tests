@@ -63,3 +63,17 @@ test "a mistake is reported with its line and cell" {
     message: "cell 3 from the left: the mark <- doesn't belong here",
   }
 }
+
+test "a mark that means nothing where it stands is refused, and not dropped" {
+  expect read_text("出\n席\n[]") fails Problem {
+    line: 3,
+    message: "cell 1 from the left: the mark [] doesn't belong here",
+  }
+
+  expect read_text(each("車カ\n・--", "春\n祭--\n森も", "森も\n・--\n様")) fails Problem {
+    line: 2,
+    message: "cell 2 from the left: the mark -- doesn't belong here",
+  }
+}
+
+test "an empty line's mark may be in any row" { expect read_text("・・春\n[]・祭") == "春祭\n\n" }
