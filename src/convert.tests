@@ -1,4 +1,5 @@
 import unicode
+import ./notice { Problem }
 import ./tables { NoStart }
 
 fn style_of(height: Int) -> Style {
@@ -137,5 +138,27 @@ test "characters that join their neighbors are refused, or else read back" {
       text = "{other}\n{character}\n｜{other}《{character}》\n"
       expect to_horizontal(to_vertical(text, style), style.punctuation) == text
     }
+  }
+}
+
+// This compares with the input's own bytes, which the check on every run doesn't.
+test "no code point is dropped: each is refused by both commands, or else kept by both" {
+  set_time_limit(120s)
+  punctuation = Punctuation.parse("")
+  style = Style { height: 9, punctuation, no_start: NoStart.parse("", punctuation) }
+
+  // The other planes hold only kanji, private characters and unused codes.
+  plane = each(0, 1, 14)
+  for code in plane * 0x10000..(plane + 1) * 0x10000 {
+    c = Char.of(u32(code)) else continue
+    if c is '\n' | '\r' | '\u{c}' | ' ' | '｜' | '《' | '》' | '\\' { continue }
+    text = "{c}\n{c}\n"
+    grid = to_vertical(text, style) catch _ {
+      expect to_horizontal("春\n{c}\n秋\n", punctuation) fails Problem { line: 2, .. }
+      continue
+    }
+
+    expect to_horizontal(grid, punctuation) == text
+    expect to_horizontal("春\n{c}\n秋\n", punctuation) == "春{c}秋\n"
   }
 }
