@@ -3,6 +3,8 @@
 // A guide is an unbroken run of cells to the right of the text, and its word is the text beside
 // that run. So a short word is padded, a short guide is extended, and two guides in a row are
 // divided.
+part proofs/column
+
 import ./cells { Cell }
 import ./glyph
 import ./notice { GuidedWord, Piece }
@@ -37,13 +39,40 @@ fn needs_divider(above: [Piece], piece: Piece) -> Bool {
   piece is :guided(_) and above.last() is some(:guided(_))
 }
 
+// A word and its guide begin side by side, and each is whole and in order.
+spec fn guided_drawing(guided: GuidedWord) -> [Row] {
+  range_list(0, max(guided.word.size, guided.guide.size)).map(at => Row {
+    text: if guided.word.get(at) is some(text) { :glyph(text) } else { :blank },
+    guide: if guided.guide.get(at) is some(sound) { :glyph(sound) } else { :mark(:guide_extends) },
+  })
+}
+
+// Every row of the column that holds these pieces, for claims.
+pub spec fn drawing(pieces: [Piece]) -> [Row] {
+  first = pieces.first() else return []
+  rows = match first {
+    :plain(text) if text == glyph.wide_space and pieces.size > 1 => [Row {}]
+    :plain(text) => [Row { text: :glyph(text) }]
+    :guided(guided) => guided_drawing(guided)
+  }
+
+  rows + divider_above(pieces, 1) + drawing(pieces[1..])
+}
+
+spec fn divider_above(pieces: [Piece], at: Int) -> [Row] {
+  is_needed = pieces.get(at - 1) is some(:guided(_)) and pieces.get(at) is some(:guided(_))
+  if is_needed { [Row { guide: :mark(:guide_divider) }] } else { [] }
+}
+
 pub fn draw(pieces: [Piece]) -> List<Row> {
+  claim result == drawing(pieces)
   claim result.size == height_of(pieces)
   claim if pieces.size > 0 { shows(result[0].text, pieces[0].first_glyph()) }
 
   var rows = List<Row>()
   for at, piece in pieces {
     invariant rows.size == height_of(pieces[..at]) and rows.size >= at
+    invariant rows + divider_above(pieces, at) + drawing(pieces[at..]) == drawing(pieces)
 
     if needs_divider(pieces[..at], piece) { rows.push(Row { guide: :mark(:guide_divider) }) }
     match piece {
@@ -66,6 +95,8 @@ spec fn shows(cell: Cell, wanted: Str) -> Bool {
 }
 
 fn draw_guided(guided: GuidedWord) -> List<Row> {
+  claim result == guided_drawing(guided)
+
   List.filled_by(guided_height(guided), at => Row {
     text: if at < guided.word.size { :glyph(guided.word[at]) } else { :blank },
     guide: if at < guided.guide.size { :glyph(guided.guide[at]) } else { :mark(:guide_extends) },
@@ -74,9 +105,30 @@ fn draw_guided(guided: GuidedWord) -> List<Row> {
 
 // The rows must not include the padding at the foot of the column.
 pub fn read_pieces(rows: [Row]) -> List<Piece> {
+  // Reading undoes drawing.
+  claim every drawn: List<Piece> {
+    if rows == drawing(drawn) and notice.has_valid_guides(drawn) { succeeds and result == drawn }
+  }
+
   var pieces = List<Piece>(), at = 0
   while at < rows.size {
+    invariant 0 <= at <= rows.size
+    invariant every drawn: List<Piece> {
+      if rows == drawing(drawn) and notice.has_valid_guides(drawn) {
+        pieces.is_prefix_of(drawn) and remains(rows, at, drawn[pieces.size..])
+      }
+    }
+
     guide_size = rows[at..].find_where(row => not is_part_of_guide(row.guide)) else rows.size - at
+    prove is_guide_run(rows, at, guide_size)
+    prove every drawn: List<Piece> {
+      if rows == drawing(drawn) and notice.has_valid_guides(drawn) {
+        comes_next(rows, at, guide_size, drawn[pieces.size..])
+      }
+    } by {
+      next_piece(rows, at, guide_size, drawn[pieces.size..])
+    }
+
     if guide_size > 0 {
       pieces.push(:guided(read_guided(rows[at..at + guide_size], at)))
       at += guide_size
@@ -112,8 +164,18 @@ fn read_plain(rows: [Row], at: Int) -> Text? {
 }
 
 fn read_guided(rows: [Row], top: Int) -> GuidedWord {
+  claim every drawn: GuidedWord {
+    if rows == guided_drawing(drawn) and drawn.is_valid() { succeeds and result == drawn }
+  }
+
   var word = List<Text>(), guide = List<Text>()
   for offset, row in rows {
+    invariant every drawn: GuidedWord {
+      if rows == guided_drawing(drawn) {
+        word == drawn.word.first_items(offset) and guide == drawn.guide.first_items(offset)
+      }
+    }
+
     match row.text {
       :glyph(text) => word.push(text)
       :blank => {}

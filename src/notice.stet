@@ -1,7 +1,13 @@
 // A notice's content, which is the same whether it's written across or down.
+import ./glyph
 
 // A word and its pronunciation. Each is a list of glyphs.
 pub data GuidedWord { word: List<Text>, guide: List<Text> } where word.size > 0 and guide.size > 0
+
+// A guide holds no kanji, which is how a grid tells it from main text.
+pub spec fn GuidedWord.is_valid(self) -> Bool {
+  every sound in @guide { not glyph.is_kanji(sound) }
+}
 
 // The smallest part of a line, which a column break can't divide.
 pub type Piece = plain(Text) | guided(GuidedWord)
@@ -10,6 +16,12 @@ pub fn Piece.first_glyph(self) -> Text {
   match self {
     :plain(text) => text
     :guided(guided) => guided.word[0]
+  }
+}
+
+pub spec fn has_valid_guides(pieces: [Piece]) -> Bool {
+  every piece in pieces {
+    if piece is :guided(guided) { guided.is_valid() }
   }
 }
 
