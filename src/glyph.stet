@@ -4,6 +4,22 @@ import unicode
 
 pub const wide_space = "\u{3000}"
 
+pub spec fn joined(characters: [Str]) -> [u8] { characters.flat_map(character => character.bytes) }
+
+// Divides text into the characters that a person sees.
+pub fn characters_of(text: Str) -> List<Str> {
+  claim joined(result) == text.bytes
+
+  var graphemes = unicode.graphemes(text), characters = List<Str>()
+  while not graphemes.rest.is_empty() {
+    invariant joined(characters) + graphemes.rest.bytes == text.bytes
+
+    characters.push(graphemes.next() else panic("text that isn't empty has a first character"))
+  }
+
+  characters
+}
+
 // Returns true for one or two ASCII digits.
 pub fn is_number(glyph: Str) -> Bool {
   1 <= glyph.size <= 2 and glyph.bytes.all(byte => byte.is_digit())

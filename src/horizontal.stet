@@ -1,6 +1,5 @@
 // The editable form of a notice. Its markup is borrowed from Aozora Bunko: ｜山田《やまだ》 is a
 // word with a guide, and a line of ［＃改ページ］ is a page break.
-import unicode
 import ./glyph
 import ./notice { Block, GuidedWord, Piece, Problem }
 
@@ -8,9 +7,58 @@ const page_break_line = "［＃改ページ］"
 
 type Token = glyph(Text) | word_start | guide_start | guide_end
 
+spec fn Token.spelling(self) -> [u8] {
+  match self {
+    :glyph(text) => text.bytes
+    :word_start => "｜".bytes
+    :guide_start => "《".bytes
+    :guide_end => "》".bytes
+  }
+}
+
+spec fn without_backslashes(text: [u8]) -> [u8] { text.filter(byte => byte != '\\') }
+
+spec fn letters_of(tokens: [Token]) -> [u8] {
+  tokens.flat_map(token => without_backslashes(token.spelling()))
+}
+
+spec fn glyph_tokens(glyphs: [Text]) -> [Token] { glyphs.map(text => Token.glyph(text)) }
+
+spec fn marked_up(piece: Piece) -> [Token] {
+  match piece {
+    :plain(text) => [:glyph(text)]
+    :guided(guided) => [Token.word_start]
+      + glyph_tokens(guided.word)
+      + [Token.guide_start]
+      + glyph_tokens(guided.guide)
+      + [Token.guide_end]
+  }
+}
+
+// True if a line is the block written out, byte for byte, when backslashes are ignored in both.
+pub spec fn spells(line: [u8], block: Block) -> Bool {
+  match block {
+    :line(pieces) => without_backslashes(line) == letters_of(pieces.flat_map(marked_up))
+    :page_break => line == page_break_line.bytes
+  }
+}
+
 pub fn parse(text: Str) -> List<Block> {
+  // No character is dropped, added or moved, and each guide has the word that it was written with.
+  claim if succeeds {
+    result.size == text.lines().size
+      and every at, line in text.lines() { spells(line.bytes, result[at]) }
+  }
+
+  claim if succeeds {
+    every block in result { block.is_valid() }
+  }
+
   var blocks = List<Block>()
   for index, line in text.lines() {
+    invariant blocks.size == index
+    invariant every at in 0..index { spells(text.lines()[at].bytes, blocks[at]) }
+
     if line == page_break_line {
       blocks.push(:page_break)
     } else {
@@ -22,9 +70,14 @@ pub fn parse(text: Str) -> List<Block> {
 }
 
 fn tokenize(text: Str, line: Int) -> List<Token> {
-  characters = unicode.graphemes(text).list()
+  claim if succeeds { letters_of(result) == without_backslashes(text.bytes) }
+
+  characters = glyph.characters_of(text)
   var tokens = List<Token>(), at = 0
   while at < characters.size {
+    invariant 0 <= at <= characters.size
+    invariant letters_of(tokens) == without_backslashes(glyph.joined(characters[..at]))
+
     rest = characters[at..]
     digit_count = rest.find_where(character => not glyph.is_number(character)) else rest.size
     if digit_count > 0 {
@@ -44,12 +97,20 @@ fn tokenize(text: Str, line: Int) -> List<Token> {
 // A run of exactly two digits shares a cell, and any other run has a cell for each digit. A
 // backslash between two digits ends a run, so 20\27 is two cells and so is 1\2.
 fn number_tokens(digits: [Str]) -> List<Token> {
+  claim letters_of(result) == without_backslashes(glyph.joined(digits))
+
   if digits.size == 2 { return [:glyph(digits.join(""))] }
   digits.map(digit => Token.glyph(digit))
 }
 
 // Returns the token that the characters begin with, and how many of them it takes.
 fn first_token(characters: [Str], line: Int) -> (Token, Int) {
+  claim if succeeds {
+    1 <= result.1 <= characters.size
+      and without_backslashes(result.0.spelling())
+        == without_backslashes(glyph.joined(characters[..result.1]))
+  }
+
   match characters {
     ["｜", ..] => (:word_start, 1)
     ["《", ..] => (:guide_start, 1)
@@ -74,8 +135,15 @@ fn first_token(characters: [Str], line: Int) -> (Token, Int) {
 fn is_markup(character: Str) -> Bool { character is "｜" | "《" | "》" | "\\" }
 
 fn parse_pieces(tokens: [Token], line: Int) -> List<Piece> {
+  claim if succeeds {
+    result.flat_map(marked_up) == tokens and notice.has_valid_guides(result)
+  }
+
   var pieces = List<Piece>(), at = 0
   while at < tokens.size {
+    invariant 0 <= at <= tokens.size and pieces.flat_map(marked_up) == tokens[..at]
+    invariant notice.has_valid_guides(pieces)
+
     match tokens[at] {
       :glyph(text) => {
         pieces.push(:plain(text))
@@ -95,6 +163,10 @@ fn parse_pieces(tokens: [Token], line: Int) -> List<Piece> {
 
 // Reads what follows a ｜.
 fn parse_guided_word(tokens: [Token], line: Int) -> GuidedWord {
+  claim if succeeds {
+    marked_up(:guided(result))[1..].is_prefix_of(tokens) and result.is_valid()
+  }
+
   word = glyphs_before(:guide_start, tokens) else fail misplaced_markup(line)
   guide = glyphs_before(:guide_end, tokens[word.size + 1..]) else fail misplaced_markup(line)
   if guide.first_where(text => glyph.is_kanji(text)) is some(kanji) {
@@ -106,6 +178,8 @@ fn parse_guided_word(tokens: [Token], line: Int) -> GuidedWord {
 
 // Returns none unless the tokens begin with at least one glyph, and then `closer`.
 fn glyphs_before(closer: Token, tokens: [Token]) -> List<Text>? {
+  claim if result is some(found) { (glyph_tokens(found) + [closer]).is_prefix_of(tokens) }
+
   var glyphs = List<Text>()
   for token in tokens {
     if token == closer and not glyphs.is_empty() { return glyphs }
@@ -138,10 +212,14 @@ pub fn write(blocks: [Block]) -> Text {
 }
 
 pub fn write_line(pieces: [Piece]) -> Text {
+  claim without_backslashes(result.bytes) == letters_of(pieces.flat_map(marked_up))
+
   write_tokens(pieces.flat_map(piece => tokens_of(piece)))
 }
 
 fn tokens_of(piece: Piece) -> List<Token> {
+  claim result == marked_up(piece)
+
   match piece {
     :plain(text) => [:glyph(text)]
     :guided(guided) => {
@@ -156,8 +234,12 @@ fn tokens_of(piece: Piece) -> List<Token> {
 }
 
 fn write_tokens(tokens: [Token]) -> Text {
+  claim without_backslashes(result.bytes) == letters_of(tokens)
+
   var text = ""
   for at, token in tokens {
+    invariant without_backslashes(text.bytes) == letters_of(tokens[..at])
+
     match token {
       :word_start => text.add("｜")
       :guide_start => text.add("《")

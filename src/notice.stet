@@ -28,5 +28,9 @@ pub spec fn has_valid_guides(pieces: [Piece]) -> Bool {
 // One line of the horizontal text. A notice is a list of these.
 pub type Block = line(List<Piece>) | page_break
 
+pub spec fn Block.is_valid(self) -> Bool {
+  if self is :line(pieces) { has_valid_guides(pieces) } else { true }
+}
+
 // Why an input was refused. Lines count from 1.
 pub data Problem { line: Int, message: Text }
