@@ -23,7 +23,35 @@ pub const page_break = "\u{c}"
 const visible_wide_space = "__"
 const visible_narrow_space = ".."
 
+spec fn Cell.spelling(self) -> [u8] {
+  match self {
+    :blank => glyph.wide_space.bytes
+    :mark(mark) => mark.text.bytes
+    :glyph(text) if text == glyph.wide_space => visible_wide_space.bytes
+    :glyph(" ") => visible_narrow_space.bytes
+    :glyph(text) => text.bytes + repeated_byte(' ', 2 - unicode.display_width(text))
+  }
+}
+
+pub spec fn spelling_of(cells: [Cell]) -> [u8] { cells.flat_map(cell => cell.spelling()) }
+
+pub spec fn trimmed(row: [u8]) -> [u8] {
+  decreases row.size
+
+  if row.ends_with(" ".bytes) { return trimmed(row[..row.size - 1]) }
+  if row.ends_with(glyph.wide_space.bytes) {
+    trimmed(row[..row.size - glyph.wide_space.size])
+  } else {
+    row
+  }
+}
+
+// The line of a grid that holds these cells, for claims.
+pub spec fn line_for(cells: [Cell]) -> [u8] { trimmed(spelling_of(cells)) + "\n".bytes }
+
 pub fn Cell.printed(self) -> Text {
+  claim result.bytes == @spelling()
+
   match self {
     :blank => glyph.wide_space
     :mark(mark) => mark.text
@@ -35,8 +63,12 @@ pub fn Cell.printed(self) -> Text {
 
 // Editors drop the spaces at the ends of lines, so a grid never depends on them.
 pub fn trim_row(row: Str) -> Str {
+  claim result.bytes == trimmed(row.bytes)
+
   var rest = row
   while (rest.strip_suffix(" ") else rest.strip_suffix(glyph.wide_space)) is some(shorter) {
+    invariant trimmed(rest.bytes) == trimmed(row.bytes)
+
     rest = shorter
   }
 

@@ -7,7 +7,14 @@ part proofs/column
 
 import ./cells { Cell }
 import ./glyph
-import ./notice { GuidedWord, Piece }
+import ./notice { GuidedWord, Item, Piece }
+
+// `continues` is true if the column's line goes on in the next column.
+pub data Column { pieces: List<Piece> = [], continues: Bool = false }
+
+pub spec fn Column.content(self) -> [Item] {
+  notice.items_of(@pieces) + (if @continues { [] } else { [Item.line_end] })
+}
 
 pub data Row { text: Cell = :blank, guide: Cell = :blank }
 

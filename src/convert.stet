@@ -7,6 +7,10 @@ import ./tables { Punctuation }
 
 pub fn to_vertical(text: Str, style: Style) -> Text {
   claim if succeeds {
+    setting.is_setting(result.bytes, horizontal.parse(text), style)
+  }
+
+  claim if succeeds {
     reading.read_grid(result, style.punctuation) == horizontal.parse(text)
   }
 

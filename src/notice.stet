@@ -32,5 +32,19 @@ pub spec fn Block.is_valid(self) -> Bool {
   if self is :line(pieces) { has_valid_guides(pieces) } else { true }
 }
 
+// For claims, a notice is one sequence of items, however it's divided into blocks or columns.
+pub spec type Item = piece(Piece) | line_end | page_break
+
+pub spec fn items_of(pieces: [Piece]) -> [Item] { pieces.map(piece => Item.piece(piece)) }
+
+pub spec fn Block.content(self) -> [Item] {
+  match self {
+    :line(pieces) => items_of(pieces) + [Item.line_end]
+    :page_break => [Item.page_break]
+  }
+}
+
+pub spec fn content(blocks: [Block]) -> [Item] { blocks.flat_map(block => block.content()) }
+
 // Why an input was refused. Lines count from 1.
 pub data Problem { line: Int, message: Text }

@@ -3,12 +3,9 @@
 // A strip is the cells that lie one above another. Going from the left, a strip that has anything
 // in it is main text, and the strip that touches it on the right holds its guides.
 import ./cells { Cell }
-import ./column { Row }
+import ./column { Column, Row }
 import ./notice { Block, Piece, Problem }
 import ./tables { Punctuation }
-
-// `continues` is true if the column's line goes on in the next column.
-data Column { pieces: List<Piece> = [], continues: Bool = false }
 
 // `top` is the line number of the page's first row. A strip leaves out any padding at its foot.
 type Page { top: Int, strips: List<List<Cell>> = [] }

@@ -1,30 +1,74 @@
 // Sets a notice as a grid. Each column of text has a column for its guides on its right.
+part proofs/setting
+
 import ./cells { Cell }
-import ./column { Row }
+import ./column { Column, Row }
+import ./grid { Grid }
 import ./horizontal
 import ./layout { ForbiddenStart, TooTall }
-import ./notice { Block, Piece, Problem }
+import ./notice { Block, Item, Piece, Problem }
 import ./tables { NoStart, Punctuation }
 
 pub data Style { height: Int, punctuation: Punctuation, no_start: NoStart }
+  where height >= 1 and no_start.punctuation == punctuation
 
-// `continues` is true if the column's line goes on in the next column.
-data Column { rows: List<Row>, continues: Bool }
+// A column's rows, with their punctuation turned.
+data Drawn { rows: List<Row>, continues: Bool, source: ProofOnly<Column> }
+
+// True if the text is a grid that holds exactly these blocks, and whose pages keep the rules.
+pub spec fn is_setting(text: [u8], blocks: [Block], style: Style) -> Bool {
+  any plan: Grid {
+    text == plan.text(style.punctuation)
+      and plan.content() == notice.content(blocks)
+      and every page in plan.pages() { keeps_rules(page, style) }
+  }
+}
+
+spec fn keeps_rules(page: [Column], style: Style) -> Bool {
+  grid.has_whole_lines(page)
+    and grid.turns_back(page, style.punctuation)
+    and grid.keeps_height(page, style.height, style.punctuation)
+    and grid.starts_well(page, style.no_start, style.punctuation)
+}
 
 pub fn set_grid(blocks: [Block], style: Style) -> Text {
-  var grid = "", page = List<Column>()
+  claim if succeeds { is_setting(result.bytes, blocks, style) }
+
+  var text = "", page = List<Drawn>()
+  spec var earlier: List<List<Column>> = []
   for index, block in blocks {
+    invariant is_set(page, style)
+    invariant are_pages(earlier, text.bytes, style)
+    invariant Grid { earlier, last: sources(page) }.content() == notice.content(blocks[..index])
+
     match block {
-      :line(pieces) => page.append(set_line(pieces, index + 1, style))
-      :page_break => grid.add("{print_page(replace(edit page, []))}{cells.page_break}\n")
+      :line(pieces) => {
+        columns = set_line(pieces, index + 1, style)
+        proof one_more_line(page, columns, style)
+        page.append(columns)
+      }
+      :page_break => {
+        spec earlier = earlier + [sources(page)]
+        text.add(print_page(replace(edit page, []), proof_only(style)))
+        text.add("{cells.page_break}\n")
+      }
     }
   }
 
-  grid + print_page(page)
+  proof last_page(Grid { earlier, last: sources(page) }, text.bytes, blocks, style)
+  text + print_page(page, proof_only(style))
 }
 
-fn set_line(pieces: [Piece], line: Int, style: Style) -> List<Column> {
-  if pieces.is_empty() { return [Column { rows: [], continues: false }] }
+fn set_line(pieces: [Piece], line: Int, style: Style) -> List<Drawn> {
+  claim if succeeds { is_set(result, style) }
+  claim if succeeds {
+    grid.content(sources(result)) == notice.items_of(pieces) + [Item.line_end]
+  }
+
+  if pieces.is_empty() {
+    return [Drawn { rows: [], continues: false, source: proof_only(Column {}) }]
+  }
+
   parts = layout.break_line(pieces, style.height, style.no_start) catch refusal {
     message = match refusal {
       ForbiddenStart(_) => "{pieces[0].first_glyph()} can't begin a column. Put a space before it"
@@ -37,20 +81,43 @@ fn set_line(pieces: [Piece], line: Int, style: Style) -> List<Column> {
     fail Problem { line, message }
   }
 
-  var columns = List<Column>()
+  var columns = List<Drawn>()
   for index, part in parts {
-    rows = column.draw(part).map(row => Row {
-      text: turned(row.text, line, style.punctuation),
-      guide: turned(row.guide, line, style.punctuation),
-    })
+    invariant columns.size == index
+    invariant every at, one in columns {
+      one.source.pieces == parts[at]
+        and one.source.continues == (at < parts.size - 1)
+        and one.is_right(style)
+    }
 
-    columns.push(Column { rows, continues: index < parts.size - 1 })
+    columns.push(set_column(part, index < parts.size - 1, line, style))
   }
 
+  proof content_of_parts(sources(columns), parts)
   columns
 }
 
+fn set_column(pieces: [Piece], continues: Bool, line: Int, style: Style) -> Drawn {
+  proved require pieces.size > 0, column.height_of(pieces) <= style.height
+  proved require not style.no_start.forbids(pieces[0].first_glyph())
+
+  claim if succeeds {
+    result.is_right(style) and result.source == Column { pieces, continues }
+  }
+
+  rows = column.draw(pieces).map(row => Row {
+    text: turned(row.text, line, style.punctuation),
+    guide: turned(row.guide, line, style.punctuation),
+  })
+
+  Drawn { rows, continues, source: proof_only(Column { pieces, continues }) }
+}
+
 fn turned(cell: Cell, line: Int, punctuation: Punctuation) -> Cell {
+  claim if succeeds {
+    result == grid.turned(cell, punctuation) and grid.can_turn(cell, punctuation)
+  }
+
   :glyph(across) = cell else return cell
   down = punctuation.to_vertical(across) else {
     other = punctuation.to_horizontal(across)
@@ -64,34 +131,82 @@ fn turned(cell: Cell, line: Int, punctuation: Punctuation) -> Cell {
 }
 
 // One row of a page as it's printed, from the left. It only has padding before other cells.
-type PrintedRow { text: Text = "", cell_count: Int = 0 }
+type PrintedRow {
+  text: Text = "",
+  cell_count: Int = 0,
+  held: ProofOnly<List<Cell>> = proof_only([]),
+}
+  claim @text.bytes == cells.spelling_of(@held) and @cell_count == @held.size
+
+spec fn PrintedRow.cell(self, index: Int) -> Cell { @held.get(index) else :blank }
 
 fn PrintedRow.put(edit self, index: Int, cell: Cell) {
   require index >= @cell_count
 
+  claim @cell(index) == cell and old @cell_count <= @cell_count <= index + 1
+  claim every other in 0..index { @cell(other) == (old self).cell(other) }
+
   if cell is :blank { return }
   @text.add(Cell.blank.printed().repeat(index - @cell_count))
   @text.add(cell.printed())
+  @held = proof_only(@held + blanks(index - @cell_count) + [cell])
   @cell_count = index + 1
 }
 
-fn print_page(page: [Column]) -> Text {
+fn PrintedRow.line(self) -> Text {
+  claim result.bytes == cells.line_for(@held)
+
+  "{cells.trim_row(@text)}\n"
+}
+
+fn print_page(page: [Drawn], style: ProofOnly<Style>) -> Text {
+  proved require is_set(page, style)
+
+  claim result.bytes == grid.page_text(sources(page), style.punctuation)
+
   tallest = page.map(one => one.rows.size).max() else return ""
   footer_size = if page.any(one => one.continues) { 1 } else { 0 }
   var printed = List.filled(max(tallest, 1) + footer_size, PrintedRow {})
+  prove tallest == grid.tallest(sources(page))
+  prove printed.size == grid.row_count(sources(page))
   for position, one in reverse page {
-    left = 2 * (page.size - 1 - position)
-    for at, row in one.rows {
-      printed[at].put(left, row.text)
-      printed[at].put(left + 1, row.guide)
-    }
-
-    if one.continues { printed[tallest].put(left, :mark(:continues)) }
+    invariant printed.size == max(tallest, 1) + footer_size
+    invariant has_columns(printed, page.size - position, sources(page), style.punctuation)
 
     // Without a mark, an empty column at the edge of the page would be taken for a margin.
     is_at_edge = position == 0 or position == page.size - 1
-    if one.rows.is_empty() and is_at_edge { printed[0].put(left, :mark(:empty_line)) }
+    spec before = printed
+    put_column(edit printed, 2 * (page.size - 1 - position), one, tallest, is_at_edge)
+    proof one_more_column(before, printed, page, position, style)
   }
 
-  printed.map(row => "{cells.trim_row(row.text)}\n").join("")
+  lines = printed.map(row => row.line())
+  proof all_rows(lines, printed, sources(page), style.punctuation)
+  lines.join("")
+}
+
+// `footer` is the row for `<-`.
+fn put_column(edit printed: [PrintedRow], left: Int, one: Drawn, footer: Int, is_at_edge: Bool) {
+  proved require left >= 0, every row in printed { row.cell_count <= left }
+  proved require one.rows.size <= footer, not (one.continues and one.rows.is_empty())
+
+  claim every depth, row in printed {
+    row.extends((old printed)[depth], left, one.row_at(depth, footer, is_at_edge))
+  }
+
+  for at, row in one.rows {
+    invariant every depth in 0..printed.size {
+      if depth < at {
+        printed[depth].extends((old printed)[depth], left, one.rows[depth])
+      } else {
+        identical(printed[depth], (old printed)[depth])
+      }
+    }
+
+    printed[at].put(left, row.text)
+    printed[at].put(left + 1, row.guide)
+  }
+
+  if one.continues { printed[footer].put(left, :mark(:continues)) }
+  if one.rows.is_empty() and is_at_edge { printed[0].put(left, :mark(:empty_line)) }
 }

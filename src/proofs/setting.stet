@@ -1,0 +1,205 @@
+// Why `set_grid` prints the grid that src/grid.stet describes.
+part of setting
+
+spec fn sources(page: [Drawn]) -> [Column] { page.map(one => one.source) }
+
+// The rows show the source, which fits the height and starts with a glyph that's allowed.
+spec fn Drawn.is_right(self, style: Style) -> Bool {
+  plain = column.drawing(@source.pieces)
+  @continues == @source.continues
+    and @rows.size == plain.size
+    and @rows.size == column.height_of(@source.pieces)
+    and @rows.size <= style.height
+    and every at, row in plain { is_turned(row, @rows[at], style.punctuation) }
+    and not (@rows.size > 0 and @rows[0].text is :glyph(down) and style.no_start.forbids_down(down))
+}
+
+spec fn is_turned(across: Row, down: Row, punctuation: Punctuation) -> Bool {
+  down.text == grid.turned(across.text, punctuation)
+    and down.guide == grid.turned(across.guide, punctuation)
+    and grid.can_turn(across.text, punctuation)
+    and grid.can_turn(across.guide, punctuation)
+}
+
+spec fn is_set(page: [Drawn], style: Style) -> Bool {
+  grid.has_whole_lines(sources(page)) and every one in page { one.is_right(style) }
+}
+
+// ## Lines and pages
+
+proof fn content_of_parts(columns: [Column], parts: [List<Piece>]) {
+  require columns.size == parts.size, columns.size > 0
+  require every at, one in columns {
+    one.pieces == parts[at] and (one.continues or at == parts.size - 1)
+  }
+
+  decreases columns.size
+
+  claim grid.content(columns)
+    == notice.items_of(parts.flat_map(pieces => pieces))
+      + (if columns[columns.size - 1].continues { [] } else { [Item.line_end] })
+
+  if columns.size > 1 {
+    content_of_parts(columns[..columns.size - 1], parts[..parts.size - 1])
+  }
+}
+
+proof fn one_more_line(page: [Drawn], line: [Drawn], style: Style) {
+  require is_set(page, style), is_set(line, style)
+
+  claim is_set(page + line, style)
+  claim grid.content(sources(page + line))
+    == grid.content(sources(page)) + grid.content(sources(line))
+
+  prove sources(page + line) == sources(page) + sources(line)
+}
+
+spec fn are_pages(pages: [List<Column>], text: [u8], style: Style) -> Bool {
+  text == Grid { earlier: pages, last: [] }.text(style.punctuation)
+    and every page in pages { keeps_rules(page, style) }
+}
+
+proof fn page_keeps_rules(page: [Drawn], style: Style) {
+  about is_set(page, style)
+
+  claim if is_set(page, style) { keeps_rules(sources(page), style) }
+
+  if is_set(page, style) {
+    prove grid.tallest(sources(page)) <= style.height
+    prove grid.turns_back(sources(page), style.punctuation)
+    prove grid.keeps_height(sources(page), style.height, style.punctuation)
+    prove grid.starts_well(sources(page), style.no_start, style.punctuation)
+  }
+}
+
+proof fn last_page(plan: Grid, text: [u8], blocks: [Block], style: Style) {
+  require are_pages(plan.earlier, text, style), keeps_rules(plan.last, style)
+  require plan.content() == notice.content(blocks)
+
+  claim is_setting(text + grid.page_text(plan.last, style.punctuation), blocks, style)
+
+  prove text + grid.page_text(plan.last, style.punctuation) == plan.text(style.punctuation)
+  prove every page in plan.pages() { keeps_rules(page, style) }
+}
+
+// ## Printing a page
+
+spec fn blanks(count: Int) -> [Cell] {
+  decreases count
+
+  claim result.size == max(count, 0) and every cell in result { cell is :blank }
+  claim cells.spelling_of(result) == "\u{3000}".bytes.repeat(max(count, 0))
+
+  if count <= 0 { [] } else { blanks(count - 1) + [Cell.blank] }
+}
+
+spec fn Drawn.row_at(self, depth: Int, footer: Int, is_at_edge: Bool) -> Row {
+  if @rows.get(depth) is some(row) { return row }
+  if @continues and depth == footer { return Row { text: :mark(:continues) } }
+  if @rows.is_empty() and is_at_edge and depth == 0 {
+    Row { text: :mark(:empty_line) }
+  } else {
+    Row {}
+  }
+}
+
+// This row is `before`, and then two more cells from `left` on.
+spec fn PrintedRow.extends(self, before: PrintedRow, left: Int, added: Row) -> Bool {
+  @cell_count <= left + 2
+    and @cell(left) == added.text
+    and @cell(left + 1) == added.guide
+    and every strip in 0..left { @cell(strip) == before.cell(strip) }
+}
+
+// The rows hold this many of the page's columns, from the left.
+spec fn has_columns(
+  printed: [PrintedRow],
+  count: Int,
+  page: [Column],
+  punctuation: Punctuation,
+) -> Bool {
+  every depth, row in printed {
+    row.cell_count <= 2 * count and every strip in 0..2 * count {
+      row.cell(strip) == grid.turned(grid.cell_at(page, strip, depth), punctuation)
+    }
+  }
+}
+
+proof fn one_more_column(
+  before: [PrintedRow],
+  after: [PrintedRow],
+  page: [Drawn],
+  position: Int,
+  style: Style,
+) {
+  require is_set(page, style), 0 <= position < page.size, before.size == after.size
+  require has_columns(before, page.size - 1 - position, sources(page), style.punctuation)
+  require every depth, row in after {
+    row.extends(
+      before[depth],
+      2 * (page.size - 1 - position),
+      page[position].row_at(
+        depth,
+        grid.tallest(sources(page)),
+        position == 0 or position == page.size - 1,
+      ),
+    )
+  }
+
+  claim has_columns(after, page.size - position, sources(page), style.punctuation)
+
+  prove page[position].is_right(style)
+  prove every depth in 0..after.size {
+    is_turned(
+      grid.row_at(sources(page), position, depth),
+      page[position].row_at(
+        depth,
+        grid.tallest(sources(page)),
+        position == 0 or position == page.size - 1,
+      ),
+      style.punctuation,
+    )
+  }
+}
+
+proof fn blanks_are_trimmed(short: [Cell], long: [Cell]) {
+  require short.size <= long.size, every at, cell in long { cell == (short.get(at) else :blank) }
+  decreases long.size
+
+  claim cells.line_for(long) == cells.line_for(short)
+
+  if long.size > short.size {
+    blanks_are_trimmed(short, long[..long.size - 1])
+    prove cells.spelling_of(long) == cells.spelling_of(long[..long.size - 1]) + "\u{3000}".bytes
+  } else {
+    prove long == short
+  }
+}
+
+proof fn all_rows(lines: [Text], printed: [PrintedRow], page: [Column], punctuation: Punctuation) {
+  require lines.size == printed.size, printed.size == grid.row_count(page)
+  require has_columns(printed, page.size, page, punctuation)
+  require every at, line in lines { line.bytes == cells.line_for(printed[at].held) }
+
+  claim lines.join("") == grid.page_text(page, punctuation)
+
+  prove every depth, line in lines {
+    line.bytes == cells.line_for(grid.row_cells(page, depth, punctuation))
+  } by {
+    blanks_are_trimmed(printed[depth].held, grid.row_cells(page, depth, punctuation))
+  }
+
+  join_is_flat_map(lines)
+  flat_map_same(
+    lines,
+    line => line.bytes,
+    range_list(0, grid.row_count(page)),
+    depth => cells.line_for(grid.row_cells(page, depth, punctuation)),
+  )
+}
+
+proof fn join_is_flat_map(lines: [Text]) {
+  claim lines.join("") == lines.flat_map(line => line.bytes)
+
+  if lines.size > 0 { join_is_flat_map(lines[..lines.size - 1]) }
+}
