@@ -76,7 +76,9 @@ pub fn trim_row(row: Str) -> Str {
 }
 
 pub fn parse_row(row: Str, line: Int) -> List<Cell> {
-  characters = unicode.graphemes(trim_row(row)).list()
+  claim if succeeds and row.is_empty() { result.is_empty() }
+
+  characters = glyph.characters_of(trim_row(row))
   if characters.first_where(character => not glyph.fits_a_cell(character)) is some(misfit) {
     fail Problem { line, message: glyph.misfit_message(misfit) }
   }

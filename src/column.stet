@@ -56,6 +56,11 @@ spec fn guided_drawing(guided: GuidedWord) -> [Row] {
 
 // Every row of the column that holds these pieces, for claims.
 pub spec fn drawing(pieces: [Piece]) -> [Row] {
+  // These let a reader find the column on a page, and find where it ends.
+  claim result.is_empty() == pieces.is_empty()
+  claim if result.last() is some(last) { last != Row {} and last.text is not :mark(_) }
+  claim pieces.is_empty() or any row in result { row.text is :glyph(_) }
+
   first = pieces.first() else return []
   rows = match first {
     :plain(text) if text == glyph.wide_space and pieces.size > 1 => [Row {}]

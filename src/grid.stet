@@ -40,15 +40,15 @@ pub spec fn turned(cell: Cell, punctuation: Punctuation) -> Cell {
 }
 
 pub spec fn tallest(page: [Column]) -> Int {
-  claim every one in page { column.height_of(one.pieces) <= result }
+  claim every one in page { column.drawing(one.pieces).size <= result }
   claim if page.is_empty() {
     result == 0
   } else {
-    any one in page { column.height_of(one.pieces) == result }
+    any one in page { column.drawing(one.pieces).size == result }
   }
 
   last = page.last() else return 0
-  max(tallest(page[..page.size - 1]), column.height_of(last.pieces))
+  max(tallest(page[..page.size - 1]), column.drawing(last.pieces).size)
 }
 
 pub spec fn row_count(page: [Column]) -> Int {

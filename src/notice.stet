@@ -46,5 +46,23 @@ pub spec fn Block.content(self) -> [Item] {
 
 pub spec fn content(blocks: [Block]) -> [Item] { blocks.flat_map(block => block.content()) }
 
+// So a claim about a notice's content is a claim about its blocks.
+pub proof fn content_tells_notices_apart(a: [Block], b: [Block]) {
+  require content(a) == content(b)
+
+  claim a == b
+
+  if a.size > 0 and b.size > 0 {
+    prove content(a) == a[0].content() + content(a[1..])
+    prove content(b) == b[0].content() + content(b[1..])
+    prove content(a)[a[0].content().size - 1] is not :piece(_)
+    prove content(b)[b[0].content().size - 1] is not :piece(_)
+    prove a[0].content().size == b[0].content().size
+    prove a[0].content() == b[0].content()
+    prove a[0] == b[0]
+    content_tells_notices_apart(a[1..], b[1..])
+  }
+}
+
 // Why an input was refused. Lines count from 1.
 pub data Problem { line: Int, message: Text }

@@ -8,7 +8,6 @@ spec fn Drawn.is_right(self, style: Style) -> Bool {
   plain = column.drawing(@source.pieces)
   @continues == @source.continues
     and @rows.size == plain.size
-    and @rows.size == column.height_of(@source.pieces)
     and @rows.size <= style.height
     and every at, row in plain { is_turned(row, @rows[at], style.punctuation) }
     and not (@rows.size > 0 and @rows[0].text is :glyph(down) and style.no_start.forbids_down(down))

@@ -1,0 +1,129 @@
+// Why reading a page's cells undoes setting them.
+part of reading
+
+// ## Finding the columns
+
+// An empty line that isn't at the edge of its page leaves nothing but a gap.
+spec fn is_gap(set: [Column], position: Int) -> Bool {
+  0 < position < set.size - 1 and set[position].pieces.is_empty()
+}
+
+// A strip is empty if it's in a gap or past the last column, and otherwise only if it's for guides.
+spec fn Page.has_strip_for(self, set: [Column], index: Int) -> Bool {
+  is_filled = 0 <= index < @strips.size and @strips[index].size > 0
+  is_unused = index >= 2 * set.size or is_gap(set, set.size - 1 - index / 2)
+  if is_unused { not is_filled } else { is_filled or index % 2 == 1 }
+}
+
+spec fn Page.has_strips_for(self, set: [Column]) -> Bool {
+  2 * set.size <= @strips.size <= 2 * set.size + 1
+    and every index in 0..@strips.size { @has_strip_for(set, index) }
+}
+
+proof fn strip_for(page: Page, set: [Column], index: Int) {
+  require page.shows(set), index >= 0
+
+  claim page.has_strip_for(set, index)
+
+  position = set.size - 1 - index / 2
+  if index >= 2 * set.size or is_gap(set, position) {
+    if index < page.strips.size and page.strips[index].size > 0 {
+      same_cell(page, set, index, page.strips[index].size - 1)
+    }
+  } else {
+    depth = column.drawing(set[position].pieces).find_where(row => row.text is :glyph(_)) else 0
+    same_cell(page, set, index, depth)
+  }
+}
+
+proof fn same_cell(page: Page, set: [Column], strip: Int, depth: Int) {
+  require page.shows(set), strip >= 0, depth >= 0
+
+  claim page.cell_at(strip, depth) == grid.cell_at(set, strip, depth)
+}
+
+proof fn strips_for(page: Page, set: [Column]) {
+  require page.shows(set)
+
+  claim page.has_strips_for(set)
+
+  if set.size > 0 { strip_for(page, set, 2 * set.size - 2) }
+  if page.strips.size > 0 { strip_for(page, set, page.strips.size - 2) }
+  prove every index in 0..page.strips.size { page.has_strip_for(set, index) } by {
+    strip_for(page, set, index)
+  }
+}
+
+// The strips before `index` hold these columns, and then `gap` strips of empty lines.
+spec fn is_read_up_to(set: [Column], from_left: [Column], index: Int, gap: Int) -> Bool {
+  0 <= gap
+    and index == 2 * from_left.size + gap
+    and from_left.size <= set.size
+    and every at, one in from_left { one == set[set.size - 1 - at] }
+    and (gap == 0
+      or from_left.size == set.size
+      or (from_left.size > 0 and index <= 2 * set.size - 2))
+    and every position in max(set.size - (index + 1) / 2, 0)..set.size - from_left.size {
+      is_gap(set, position)
+    }
+}
+
+// ## Reading one column
+
+spec fn Page.has_rows(self, index: Int, rows: [Row]) -> Bool {
+  0 <= index < @strips.size - 1
+    and rows.size == max(@strips[index].size, @strips[index + 1].size)
+    and every depth, row in rows {
+      row.text == @cell_at(index, depth) and row.guide == @cell_at(index + 1, depth)
+    }
+}
+
+spec fn is_body(body: [Row], rows: [Row]) -> Bool {
+  last = rows.last() else return body.is_empty()
+  above = rows[..rows.size - 1]
+  is_foot = last == Row { text: :mark(:continues) }
+    or (last == Row { text: :mark(:empty_line) } and every row in above { row == Row {} })
+  if not is_foot { return body == rows }
+  body.is_prefix_of(above)
+    and body.last() != Row {}
+    and every at in body.size..above.size { above[at] == Row {} }
+}
+
+spec fn is_column(body: [Row], continues: Bool, set: [Column], position: Int) -> Bool {
+  0 <= position < set.size
+    and body == column.drawing(set[position].pieces)
+    and continues == set[position].continues
+}
+
+proof fn column_at(page: Page, set: [Column], index: Int, rows: [Row], body: [Row]) {
+  require page.shows(set), index % 2 == 0, page.has_rows(index, rows), is_body(body, rows)
+
+  claim is_column(
+    body,
+    rows.last() == Row { text: :mark(:continues) },
+    set,
+    set.size - 1 - index / 2,
+  )
+
+  strips_for(page, set)
+  position = set.size - 1 - index / 2
+  drawn = column.drawing(set[position].pieces)
+  prove drawn.size <= grid.tallest(set)
+  prove every depth in 0..=max(rows.size, grid.tallest(set)) {
+    (rows.get(depth) else Row {}) == grid.row_at(set, position, depth)
+  } by {
+    same_cell(page, set, index, depth)
+    same_cell(page, set, index + 1, depth)
+  }
+
+  prove rows.last() != Row {}
+  prove drawn.is_empty() or grid.row_at(set, position, drawn.size - 1) != Row {}
+  prove drawn.is_prefix_of(rows)
+  if set[position].continues {
+    prove grid.row_at(set, position, grid.tallest(set)) == Row { text: :mark(:continues) }
+    prove rows.size == grid.tallest(set) + 1
+    prove body.size == drawn.size
+  } else {
+    prove rows.size <= max(drawn.size, 1)
+  }
+}
