@@ -17,6 +17,10 @@ pub table Mark  | text: Str {
 // drawn visibly, so it's always text.
 pub type Cell = blank | glyph(Text) | mark(Mark)
 
+pub spec fn Cell.glyphs(self) -> [Text] {
+  if self is :glyph(text) { [text] } else { [] }
+}
+
 // A form feed, which also starts a new sheet on a printer.
 pub const page_break = "\u{c}"
 
@@ -75,7 +79,36 @@ pub fn trim_row(row: Str) -> Str {
   rest
 }
 
+// True if a cell may be typed as this text.
+spec fn Cell.is_typed_as(self, typed: [u8]) -> Bool {
+  match self {
+    :blank => typed == glyph.wide_space.bytes or typed == "  ".bytes
+    :mark(mark) => typed == mark.text.bytes
+    :glyph(text) => typed == text.bytes or typed == text.bytes + " ".bytes or typed == @spelling()
+  }
+}
+
+// True if the row is these cells, one after another, with no byte left over.
+pub spec fn spells(row: [u8], cells: [Cell]) -> Bool {
+  decreases cells.size
+
+  last = cells.last() else return row.is_empty()
+  any at in 0..=row.size {
+    last.is_typed_as(row[at..]) and spells(row[..at], cells[..cells.size - 1])
+  }
+}
+
+proof fn one_more_cell(row: [u8], cells: [Cell], typed: [u8], cell: Cell) {
+  require spells(row, cells), cell.is_typed_as(typed)
+
+  claim spells(row + typed, cells + [cell])
+
+  prove cell.is_typed_as((row + typed)[row.size..])
+  prove spells((row + typed)[..row.size], (cells + [cell])[..cells.size])
+}
+
 pub fn parse_row(row: Str, line: Int) -> List<Cell> {
+  claim if succeeds { spells(trimmed(row.bytes), result) }
   claim if succeeds and row.is_empty() { result.is_empty() }
 
   characters = glyph.characters_of(trim_row(row))
@@ -85,12 +118,20 @@ pub fn parse_row(row: Str, line: Int) -> List<Cell> {
 
   var cells = List<Cell>(), at = 0
   while at < characters.size {
+    invariant 0 <= at <= characters.size and spells(glyph.joined(characters[..at]), cells)
+
     (cell, length) = first_cell(characters[at..]) else fail problem_at(
       line,
       cells.size,
       "a cell must hold one wide character, two digits, or a narrow character and then a space",
     )
 
+    proof one_more_cell(
+      glyph.joined(characters[..at]),
+      cells,
+      glyph.joined(characters[at..][..length]),
+      cell,
+    )
     cells.push(cell)
     at += length
   }
@@ -104,6 +145,10 @@ pub fn problem_at(line: Int, cell_index: Int, message: Str) -> Problem {
 
 // Returns the cell that the characters begin with, and how many of them it takes.
 fn first_cell(characters: [Str]) -> (Cell, Int)? {
+  claim if result is some((cell, length)) {
+    1 <= length <= characters.size and cell.is_typed_as(glyph.joined(characters[..length]))
+  }
+
   first = characters[0]
   if first == glyph.wide_space { return (:blank, 1) }
   if characters.size == 1 or unicode.display_width(first) == 2 or is_typed_wide(characters) {

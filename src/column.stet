@@ -115,6 +115,18 @@ fn draw_guided(guided: GuidedWord) -> List<Row> {
   })
 }
 
+pub spec fn count_in(rows: [Row], text: Text) -> Int {
+  rows.count(row => row.text == :glyph(text)) + rows.count(row => row.guide == :glyph(text))
+}
+
+// True if the pieces have the rows' main text as their main text, and the rows' guides as their
+// guides, each in the same order.
+spec fn has_same_ink(pieces: [Piece], rows: [Row]) -> Bool {
+  glyph.ink_of(pieces.flat_map(piece => piece.main_glyphs()))
+      == glyph.ink_of(rows.flat_map(row => row.text.glyphs()))
+    and pieces.flat_map(piece => piece.guide_glyphs()) == rows.flat_map(row => row.guide.glyphs())
+}
+
 // The rows must not include the padding at the foot of the column.
 pub fn read_pieces(rows: [Row]) -> List<Piece> {
   // Reading undoes drawing.
@@ -122,9 +134,15 @@ pub fn read_pieces(rows: [Row]) -> List<Piece> {
     if rows == drawing(drawn) and notice.has_valid_guides(drawn) { succeeds and result == drawn }
   }
 
+  // However the rows were typed, no glyph is dropped, added or moved.
+  claim if succeeds { has_same_ink(result, rows) }
+  claim if succeeds {
+    every ink: glyph.Ink { notice.count_in(result, ink) == count_in(rows, ink) }
+  }
+
   var pieces = List<Piece>(), at = 0
   while at < rows.size {
-    invariant 0 <= at <= rows.size
+    invariant 0 <= at <= rows.size and has_same_ink(pieces, rows[..at])
     invariant every drawn: List<Piece> {
       if rows == drawing(drawn) and notice.has_valid_guides(drawn) {
         pieces.is_prefix_of(drawn) and remains(rows, at, drawn[pieces.size..])
@@ -148,6 +166,10 @@ pub fn read_pieces(rows: [Row]) -> List<Piece> {
       if read_plain(rows, at) is some(text) { pieces.push(:plain(text)) }
       at += 1
     }
+  }
+
+  prove every ink: glyph.Ink { notice.count_in(pieces, ink) == count_in(rows, ink) } by {
+    same_count(pieces, rows, ink)
   }
 
   pieces
@@ -176,12 +198,19 @@ fn read_plain(rows: [Row], at: Int) -> Text? {
 }
 
 fn read_guided(rows: [Row], top: Int) -> GuidedWord {
+  claim if succeeds {
+    result.word == rows.flat_map(row => row.text.glyphs())
+      and result.guide == rows.flat_map(row => row.guide.glyphs())
+  }
+
   claim every drawn: GuidedWord {
     if rows == guided_drawing(drawn) and drawn.is_valid() { succeeds and result == drawn }
   }
 
   var word = List<Text>(), guide = List<Text>()
   for offset, row in rows {
+    invariant word == rows[..offset].flat_map(above => above.text.glyphs())
+    invariant guide == rows[..offset].flat_map(above => above.guide.glyphs())
     invariant every drawn: GuidedWord {
       if rows == guided_drawing(drawn) {
         word == drawn.word.first_items(offset) and guide == drawn.guide.first_items(offset)

@@ -4,6 +4,11 @@ import unicode
 
 pub const wide_space = "\u{3000}"
 
+// Any glyph but the wide space, which a grid also uses for padding.
+pub type Ink = Text where it != wide_space
+
+pub spec fn ink_of(glyphs: [Text]) -> [Text] { glyphs.filter(text => text != wide_space) }
+
 pub spec fn joined(characters: [Str]) -> [u8] { characters.flat_map(character => character.bytes) }
 
 // Divides text into the characters that a person sees.

@@ -19,6 +19,22 @@ pub fn Piece.first_glyph(self) -> Text {
   }
 }
 
+pub spec fn Piece.main_glyphs(self) -> [Text] {
+  match self {
+    :plain(text) => [text]
+    :guided(guided) => guided.word
+  }
+}
+
+pub spec fn Piece.guide_glyphs(self) -> [Text] {
+  if self is :guided(guided) { guided.guide } else { [] }
+}
+
+// How many times a glyph is in the pieces, whether in the main text or in a guide.
+pub spec fn count_in(pieces: [Piece], text: Text) -> Int {
+  pieces.sum(piece => piece.main_glyphs().count_of(text) + piece.guide_glyphs().count_of(text))
+}
+
 pub spec fn has_valid_guides(pieces: [Piece]) -> Bool {
   every piece in pieces {
     if piece is :guided(guided) { guided.is_valid() }
@@ -27,6 +43,10 @@ pub spec fn has_valid_guides(pieces: [Piece]) -> Bool {
 
 // One line of the horizontal text. A notice is a list of these.
 pub type Block = line(List<Piece>) | page_break
+
+pub spec fn Block.count_of(self, text: Text) -> Int {
+  if self is :line(pieces) { count_in(pieces, text) } else { 0 }
+}
 
 pub spec fn Block.is_valid(self) -> Bool {
   if self is :line(pieces) { has_valid_guides(pieces) } else { true }

@@ -6,6 +6,7 @@ part proofs/reading
 
 import ./cells { Cell }
 import ./column { Column, Row }
+import ./glyph { Ink }
 import ./grid
 import ./notice { Block, Piece, Problem }
 import ./tables { Punctuation }
@@ -37,10 +38,50 @@ spec fn Page.has_room_for(self, line: Int) -> Bool {
   every strip in @strips { strip.size <= line - @top }
 }
 
+spec fn count_in(strips: [List<Cell>], ink: Ink) -> Int {
+  strips.sum(strip => strip.count_of(:glyph(ink)))
+}
+
+// A line of a grid, which is any form feeds and then a row of cells.
+pub spec data TypedLine { page_breaks: Int, row: List<Cell> }
+
+spec fn TypedLine.is_typed_as(self, line: [u8]) -> Bool {
+  0 <= @page_breaks <= line.size
+    and every byte in line[..@page_breaks] { byte == cells.page_break[0] }
+    and cells.spells(cells.trimmed(line[@page_breaks..]), @row)
+}
+
+pub spec data Typed { lines: List<TypedLine> }
+
+spec fn Typed.count_of(self, ink: Ink, punctuation: Punctuation) -> Int {
+  @lines.sum(
+    line => line.row.count(cell => cell is :glyph(down) and punctuation.to_horizontal(down) == ink)
+  )
+}
+
+// True if every byte of the text is part of a cell, a form feed or the blank end of a line, and the
+// blocks have each glyph of those cells, and each page break, just as many times as the text does.
+pub spec fn keeps_all(text: Str, blocks: [Block], punctuation: Punctuation) -> Bool {
+  any typed: Typed {
+    typed.lines.size == text.lines().size
+      and every at, line in typed.lines { line.is_typed_as(text.lines()[at].bytes) }
+      and blocks.count(block => block is :page_break) == typed.lines.sum(line => line.page_breaks)
+      and every ink: Ink {
+        blocks.sum(block => block.count_of(ink)) == typed.count_of(ink, punctuation)
+      }
+  }
+}
+
 pub fn read_grid(text: Str, punctuation: Punctuation) -> List<Block> {
+  claim if succeeds { keeps_all(text, result, punctuation) }
+
   var blocks = List<Block>(), page = Page { top: 1 }
+  spec var typed = Typed { lines: [] }
   for index, whole_row in text.lines() {
     invariant page.has_room_for(index + 1) and 1 <= page.top <= index + 1
+    invariant typed.lines.size == index
+    invariant every at, one in typed.lines { one.is_typed_as(text.lines()[at].bytes) }
+    invariant has_kept(typed, 0, blocks, page, punctuation)
 
     line = index + 1
     var row = whole_row
@@ -49,6 +90,8 @@ pub fn read_grid(text: Str, punctuation: Punctuation) -> List<Block> {
     while row.strip_prefix(cells.page_break) is some(rest) {
       invariant page.has_room_for(line) and 1 <= page.top <= line + 1
       invariant page.top <= line or row.is_empty()
+      invariant follows_form_feeds(row.bytes, whole_row.bytes)
+      invariant has_kept(typed, whole_row.size - row.size, blocks, page, punctuation)
 
       blocks.append(page.read_lines())
       blocks.push(:page_break)
@@ -56,10 +99,23 @@ pub fn read_grid(text: Str, punctuation: Punctuation) -> List<Block> {
       row = rest
     }
 
-    page.add_row(line, cells.parse_row(row, line).map(cell => turned_back(cell, punctuation)))
+    found = cells.parse_row(row, line)
+    page.add_row(line, row_turned_back(found, punctuation))
+    spec typed = Typed {
+      lines: typed.lines + [TypedLine { page_breaks: whole_row.size - row.size, row: found }],
+    }
   }
 
   blocks + page.read_lines()
+}
+
+fn row_turned_back(row: [Cell], punctuation: Punctuation) -> List<Cell> {
+  claim every ink: Ink {
+    result.count_of(:glyph(ink))
+      == row.count(cell => cell is :glyph(down) and punctuation.to_horizontal(down) == ink)
+  }
+
+  row.map(cell => turned_back(cell, punctuation))
 }
 
 fn turned_back(cell: Cell, punctuation: Punctuation) -> Cell {
@@ -77,8 +133,15 @@ fn Page.add_row(edit self, line: Int, row: [Cell]) {
 
   claim @has_room_for(line + 1) and @top == old @top
   claim @is_after(old self, line - @top, row)
+  claim every ink: Ink {
+    count_in(@strips, ink) == count_in(old @strips, ink) + row.count_of(:glyph(ink))
+  }
 
   for index, cell in row {
+    invariant every ink: Ink {
+      count_in(@strips, ink) == count_in(old @strips, ink) + row[..index].count_of(:glyph(ink))
+    }
+
     invariant @top == old @top and @is_after(old self, line - @top, row[..index])
     invariant every at, strip in @strips {
       strip.size <= line - @top + (if at < index { 1 } else { 0 })
@@ -112,6 +175,10 @@ fn Page.put(edit self, index: Size, row_depth: Size, cell: Cell) {
     at == index or if at < old @strips.size { strip == (old @strips)[at] } else { strip.is_empty() }
   }
 
+  claim every ink: Ink {
+    count_in(@strips, ink) == count_in(old @strips, ink) + (if cell == :glyph(ink) { 1 } else { 0 })
+  }
+
   @strips.grow_to(index + 2, [])  // Even the rightmost text has a strip for its guides.
   @strips[index].grow_to(row_depth, :blank)
   @strips[index].push(cell)
@@ -123,6 +190,16 @@ fn Page.read_lines(self) -> List<Block> {
     if @shows(set) { succeeds and notice.content(result) == grid.content(set) }
   }
 
+  claim if succeeds {
+    every block in result { block is :line(_) }
+  }
+
+  claim if succeeds {
+    every ink: Ink {
+      result.sum(block => block.count_of(ink)) == count_in(@strips, ink)
+    }
+  }
+
   var lines = List<Block>(), pieces = List<Piece>(), columns = @columns_from_left()
   columns.reverse()
   prove every set: List<Column> {
@@ -132,6 +209,10 @@ fn Page.read_lines(self) -> List<Block> {
   for at, one in columns {
     invariant notice.content(lines) + notice.items_of(pieces) == grid.content(columns[..at])
     invariant pieces.is_empty() or (at > 0 and columns[at - 1].continues)
+    invariant every ink: Ink {
+      lines.sum(block => block.count_of(ink)) + notice.count_in(pieces, ink)
+        == count_in_columns(columns[..at], ink)
+    }
 
     pieces.extend(one.pieces)
     if not one.continues { lines.push(:line(replace(edit pieces, []))) }
@@ -145,6 +226,11 @@ fn Page.columns_from_left(self) -> List<Column> {
     if @shows(set) { succeeds and result == set.reversed() }
   }
 
+  claim if succeeds { result.is_empty() or not result[0].continues }
+  claim if succeeds {
+    every ink: Ink { count_in_columns(result, ink) == count_in(@strips, ink) }
+  }
+
   var columns = List<Column>(), index = 0, gap = 0
   prove every set: List<Column> {
     if @shows(set) { @has_strips_for(set) }
@@ -153,7 +239,12 @@ fn Page.columns_from_left(self) -> List<Column> {
   }
 
   while index < @strips.size {
-    invariant 0 <= gap <= index
+    invariant 0 <= gap <= index <= @strips.size
+    invariant columns.is_empty() or not columns[0].continues
+    invariant every ink: Ink {
+      count_in_columns(columns, ink) == count_in(@strips[..index], ink)
+    }
+
     invariant every set: List<Column> {
       if @shows(set) { is_read_up_to(set, columns, index, gap) }
     }
@@ -171,7 +262,14 @@ fn Page.columns_from_left(self) -> List<Column> {
 
     // An empty line takes two strips, as any other does. A margin isn't a line, and nor is a gap in
     // the middle of one.
+    spec before = columns
     if not columns.is_empty() and not one.continues { columns.grow_by(gap / 2, Column {}) }
+    prove every ink: Ink {
+      count_in_columns(columns + [one], ink) == count_in(@strips[..index + 2], ink)
+    } by {
+      count_after_gap(before, columns, one, @strips, index, ink)
+    }
+
     columns.push(one)
     gap = 0
     index += 2
@@ -187,6 +285,12 @@ fn Page.read_column(self, index: Int) -> Column {
     if @shows(set) and index % 2 == 0 { succeeds and set.get(set.size - 1 - index / 2) == result }
   }
 
+  claim if succeeds {
+    every ink: Ink {
+      notice.count_in(result.pieces, ink) == count_in(@strips[index..index + 2], ink)
+    }
+  }
+
   rows = @rows_at(index)
   body = without_foot(rows)
   continues = ends_with_mark(rows, :continues)
@@ -194,6 +298,12 @@ fn Page.read_column(self, index: Int) -> Column {
     if @shows(set) and index % 2 == 0 { is_column(body, continues, set, set.size - 1 - index / 2) }
   } by {
     column_at(self, set, index, rows, body)
+  }
+
+  prove every ink: Ink {
+    column.count_in(body, ink) == count_in(@strips[index..index + 2], ink)
+  } by {
+    count_in_body(self, index, rows, body, ink)
   }
 
   pieces = column.read_pieces(body) catch mistake {

@@ -1,4 +1,4 @@
-// Why `read_pieces` undoes `draw`.
+// Why `read_pieces` undoes `draw`, and drops nothing.
 part of column
 
 // The rows from `at` on show these pieces, perhaps after the row that divides them from a guide.
@@ -61,4 +61,29 @@ proof fn first_row(pieces: [Piece]) {
   claim drawing(pieces).is_empty() == pieces.is_empty()
   claim if pieces.first() is some(:plain(_)) { drawing(pieces)[0].guide is :blank }
   claim if pieces.first() is some(:guided(_)) { drawing(pieces)[0].guide is :glyph(_) }
+}
+
+proof fn same_count(pieces: [Piece], rows: [Row], ink: glyph.Ink) {
+  require has_same_ink(pieces, rows)
+
+  claim notice.count_in(pieces, ink) == count_in(rows, ink)
+
+  count_in_pieces(pieces, ink)
+  count_in_rows(rows, ink)
+}
+
+proof fn count_in_pieces(pieces: [Piece], ink: glyph.Ink) {
+  claim notice.count_in(pieces, ink)
+    == glyph.ink_of(pieces.flat_map(piece => piece.main_glyphs())).count_of(ink)
+      + pieces.flat_map(piece => piece.guide_glyphs()).count_of(ink)
+
+  if pieces.size > 0 { count_in_pieces(pieces[..pieces.size - 1], ink) }
+}
+
+proof fn count_in_rows(rows: [Row], ink: glyph.Ink) {
+  claim count_in(rows, ink)
+    == glyph.ink_of(rows.flat_map(row => row.text.glyphs())).count_of(ink)
+      + rows.flat_map(row => row.guide.glyphs()).count_of(ink)
+
+  if rows.size > 0 { count_in_rows(rows[..rows.size - 1], ink) }
 }

@@ -1,4 +1,4 @@
-// Why reading a page's cells undoes setting them.
+// Why reading a page's cells undoes setting them, and why reading any grid drops nothing.
 part of reading
 
 // ## Finding the columns
@@ -126,4 +126,72 @@ proof fn column_at(page: Page, set: [Column], index: Int, rows: [Row], body: [Ro
   } else {
     prove rows.size <= max(drawn.size, 1)
   }
+}
+
+// ## Dropping nothing
+
+spec fn follows_form_feeds(row: [u8], line: [u8]) -> Bool {
+  line.ends_with(row) and every byte in line[..line.size - row.size] { byte == cells.page_break[0] }
+}
+
+// The blocks and the open page hold what's been typed, and this many more page breaks.
+spec fn has_kept(
+  typed: Typed,
+  page_breaks: Int,
+  blocks: [Block],
+  page: Page,
+  punctuation: Punctuation,
+) -> Bool {
+  blocks.count(block => block is :page_break)
+      == typed.lines.sum(line => line.page_breaks) + page_breaks
+    and every ink: Ink {
+      blocks.sum(block => block.count_of(ink)) + count_in(page.strips, ink)
+        == typed.count_of(ink, punctuation)
+    }
+}
+
+spec fn count_in_columns(columns: [Column], ink: Ink) -> Int {
+  columns.sum(one => notice.count_in(one.pieces, ink))
+}
+
+proof fn count_after_gap(
+  before: [Column],
+  grown: [Column],
+  one: Column,
+  strips: [List<Cell>],
+  index: Int,
+  ink: Ink,
+) {
+  require before.is_prefix_of(grown),
+    every added in grown[before.size..] { added.pieces.is_empty() }
+  require 0 <= index < strips.size - 1,
+    count_in_columns(before, ink) == count_in(strips[..index], ink)
+  require notice.count_in(one.pieces, ink) == count_in(strips[index..index + 2], ink)
+
+  claim count_in_columns(grown + [one], ink) == count_in(strips[..index + 2], ink)
+
+  prove grown == before + grown[before.size..]
+  prove count_in_columns(grown[before.size..], ink) == 0
+  prove strips[..index + 2] == strips[..index] + strips[index..index + 2]
+}
+
+proof fn count_in_body(page: Page, index: Int, rows: [Row], body: [Row], ink: Ink) {
+  require page.has_rows(index, rows), is_body(body, rows)
+
+  claim column.count_in(body, ink) == count_in(page.strips[index..index + 2], ink)
+
+  prove rows == body + rows[body.size..]
+  prove column.count_in(rows[body.size..], ink) == 0
+
+  count_in_padded(rows.map(row => row.text), page.strips[index], ink)
+  count_in_padded(rows.map(row => row.guide), page.strips[index + 1], ink)
+}
+
+proof fn count_in_padded(padded: [Cell], strip: [Cell], ink: Ink) {
+  require strip.size <= padded.size,
+    every at, cell in padded { cell == (strip.get(at) else :blank) }
+
+  claim padded.count_of(:glyph(ink)) == strip.count_of(:glyph(ink))
+
+  prove padded == strip + padded[strip.size..]
 }
