@@ -1,46 +1,10 @@
 // Reads a grid, which may have been typed by hand.
-//
-// A strip is the cells that lie one above another. Going from the left, a strip that has anything
-// in it is main text, and the strip that touches it on the right holds its guides.
-part proofs/reading
-
 import ./cells { Cell }
-import ./column { Column, Row }
 import ./glyph { Ink }
 import ./grid
-import ./notice { Block, Piece, Problem }
+import ./notice { Block }
+import ./strips { Page }
 import ./tables { Punctuation }
-
-// `top` is the line number of the page's first row. A strip leaves out any padding at its foot.
-type Page { top: Int, strips: List<List<Cell>> = [] }
-  claim every strip in @strips { strip.last() is not some(:blank) }
-  claim @strips.is_empty() or (@strips is [.., text, guides] and text.size > 0 and guides.size == 0)
-
-spec fn Page.cell_at(self, strip: Int, depth: Int) -> Cell {
-  if 0 <= strip < @strips.size { @strips[strip].get(depth) else :blank } else { :blank }
-}
-
-// True if these are the cells that `setting` gives the columns, with their punctuation turned back.
-spec fn Page.shows(self, columns: [Column]) -> Bool {
-  grid.has_whole_lines(columns)
-    and every one in columns { notice.has_valid_guides(one.pieces) }
-    and every strip, held in @strips {
-      every depth, cell in held { cell == grid.cell_at(columns, strip, depth) }
-    }
-    and every strip in 0..2 * columns.size {
-      every depth in 0..grid.row_count(columns) {
-        @cell_at(strip, depth) == grid.cell_at(columns, strip, depth)
-      }
-    }
-}
-
-spec fn Page.has_room_for(self, line: Int) -> Bool {
-  every strip in @strips { strip.size <= line - @top }
-}
-
-spec fn count_in(strips: [List<Cell>], ink: Ink) -> Int {
-  strips.sum(strip => strip.count_of(:glyph(ink)))
-}
 
 // A line of a grid, which is any form feeds and then a row of cells.
 pub spec data TypedLine { page_breaks: Int, row: List<Cell> }
@@ -75,7 +39,7 @@ pub spec fn keeps_all(text: Str, blocks: [Block], punctuation: Punctuation) -> B
 pub fn read_grid(text: Str, punctuation: Punctuation) -> List<Block> {
   claim if succeeds { keeps_all(text, result, punctuation) }
 
-  var blocks = List<Block>(), page = Page { top: 1 }
+  var blocks = List<Block>(), page = Page(1)
   spec var typed = Typed { lines: [] }
   for index, whole_row in text.lines() {
     invariant page.has_room_for(index + 1) and 1 <= page.top <= index + 1
@@ -95,7 +59,7 @@ pub fn read_grid(text: Str, punctuation: Punctuation) -> List<Block> {
 
       blocks.append(page.read_lines())
       blocks.push(:page_break)
-      page = Page { top: if rest.is_empty() { line + 1 } else { line } }
+      page = Page(if rest.is_empty() { line + 1 } else { line })
       row = rest
     }
 
@@ -107,6 +71,26 @@ pub fn read_grid(text: Str, punctuation: Punctuation) -> List<Block> {
   }
 
   blocks + page.read_lines()
+}
+
+spec fn follows_form_feeds(row: [u8], line: [u8]) -> Bool {
+  line.ends_with(row) and every byte in line[..line.size - row.size] { byte == cells.page_break[0] }
+}
+
+// The blocks and the open page hold what's been typed, and this many more page breaks.
+spec fn has_kept(
+  typed: Typed,
+  page_breaks: Int,
+  blocks: [Block],
+  page: Page,
+  punctuation: Punctuation,
+) -> Bool {
+  blocks.count(block => block is :page_break)
+      == typed.lines.sum(line => line.page_breaks) + page_breaks
+    and every ink: Ink {
+      blocks.sum(block => block.count_of(ink)) + page.count_of(ink)
+        == typed.count_of(ink, punctuation)
+    }
 }
 
 fn row_turned_back(row: [Cell], punctuation: Punctuation) -> List<Cell> {
@@ -126,222 +110,4 @@ fn turned_back(cell: Cell, punctuation: Punctuation) -> Cell {
   }
 
   if cell is :glyph(down) { :glyph(punctuation.to_horizontal(down)) } else { cell }
-}
-
-fn Page.add_row(edit self, line: Int, row: [Cell]) {
-  proved require @has_room_for(line), @top <= line or row.is_empty()
-
-  claim @has_room_for(line + 1) and @top == old @top
-  claim @is_after(old self, line - @top, row)
-  claim every ink: Ink {
-    count_in(@strips, ink) == count_in(old @strips, ink) + row.count_of(:glyph(ink))
-  }
-
-  for index, cell in row {
-    invariant every ink: Ink {
-      count_in(@strips, ink) == count_in(old @strips, ink) + row[..index].count_of(:glyph(ink))
-    }
-
-    invariant @top == old @top and @is_after(old self, line - @top, row[..index])
-    invariant every at, strip in @strips {
-      strip.size <= line - @top + (if at < index { 1 } else { 0 })
-    }
-
-    if cell is not :blank { @put(index, line - @top, cell) }
-  }
-}
-
-// True if this page is `before`, apart from having the row's cells at that depth.
-spec fn Page.is_after(self, before: Page, row_depth: Int, row: [Cell]) -> Bool {
-  every strip: Size {
-    every depth: Size {
-      @cell_at(strip, depth)
-        == if depth == row_depth and strip < row.size {
-          row[strip]
-        } else {
-          before.cell_at(strip, depth)
-        }
-    }
-  }
-}
-
-fn Page.put(edit self, index: Size, row_depth: Size, cell: Cell) {
-  proved require cell is not :blank, index >= @strips.size or @strips[index].size <= row_depth
-
-  claim @top == old @top and @strips.size == max(old @strips.size, index + 2)
-  claim @strips[index].size == row_depth + 1 and @strips[index][row_depth] == cell
-  claim every depth in 0..row_depth { @strips[index][depth] == (old self).cell_at(index, depth) }
-  claim every at, strip in @strips {
-    at == index or if at < old @strips.size { strip == (old @strips)[at] } else { strip.is_empty() }
-  }
-
-  claim every ink: Ink {
-    count_in(@strips, ink) == count_in(old @strips, ink) + (if cell == :glyph(ink) { 1 } else { 0 })
-  }
-
-  @strips.grow_to(index + 2, [])  // Even the rightmost text has a strip for its guides.
-  @strips[index].grow_to(row_depth, :blank)
-  @strips[index].push(cell)
-}
-
-fn Page.read_lines(self) -> List<Block> {
-  // Reading a page undoes setting it.
-  claim every set: List<Column> {
-    if @shows(set) { succeeds and notice.content(result) == grid.content(set) }
-  }
-
-  claim if succeeds {
-    every block in result { block is :line(_) }
-  }
-
-  claim if succeeds {
-    every ink: Ink {
-      result.sum(block => block.count_of(ink)) == count_in(@strips, ink)
-    }
-  }
-
-  var lines = List<Block>(), pieces = List<Piece>(), columns = @columns_from_left()
-  columns.reverse()
-  prove every set: List<Column> {
-    if @shows(set) { columns == set }
-  }
-
-  for at, one in columns {
-    invariant notice.content(lines) + notice.items_of(pieces) == grid.content(columns[..at])
-    invariant pieces.is_empty() or (at > 0 and columns[at - 1].continues)
-    invariant every ink: Ink {
-      lines.sum(block => block.count_of(ink)) + notice.count_in(pieces, ink)
-        == count_in_columns(columns[..at], ink)
-    }
-
-    pieces.extend(one.pieces)
-    if not one.continues { lines.push(:line(replace(edit pieces, []))) }
-  }
-
-  lines
-}
-
-fn Page.columns_from_left(self) -> List<Column> {
-  claim every set: List<Column> {
-    if @shows(set) { succeeds and result == set.reversed() }
-  }
-
-  claim if succeeds { result.is_empty() or not result[0].continues }
-  claim if succeeds {
-    every ink: Ink { count_in_columns(result, ink) == count_in(@strips, ink) }
-  }
-
-  var columns = List<Column>(), index = 0, gap = 0
-  prove every set: List<Column> {
-    if @shows(set) { @has_strips_for(set) }
-  } by {
-    strips_for(self, set)
-  }
-
-  while index < @strips.size {
-    invariant 0 <= gap <= index <= @strips.size
-    invariant columns.is_empty() or not columns[0].continues
-    invariant every ink: Ink {
-      count_in_columns(columns, ink) == count_in(@strips[..index], ink)
-    }
-
-    invariant every set: List<Column> {
-      if @shows(set) { is_read_up_to(set, columns, index, gap) }
-    }
-
-    if @strips[index].is_empty() {
-      gap += 1
-      index += 1
-      continue
-    }
-
-    one = @read_column(index)
-    if columns.is_empty() and one.continues {
-      fail cells.problem_at(@top + @strips[index].size - 1, index, "<- has no column to its left")
-    }
-
-    // An empty line takes two strips, as any other does. A margin isn't a line, and nor is a gap in
-    // the middle of one.
-    spec before = columns
-    if not columns.is_empty() and not one.continues { columns.grow_by(gap / 2, Column {}) }
-    prove every ink: Ink {
-      count_in_columns(columns + [one], ink) == count_in(@strips[..index + 2], ink)
-    } by {
-      count_after_gap(before, columns, one, @strips, index, ink)
-    }
-
-    columns.push(one)
-    gap = 0
-    index += 2
-  }
-
-  columns
-}
-
-fn Page.read_column(self, index: Int) -> Column {
-  require 0 <= index < @strips.size - 1
-
-  claim every set: List<Column> {
-    if @shows(set) and index % 2 == 0 { succeeds and set.get(set.size - 1 - index / 2) == result }
-  }
-
-  claim if succeeds {
-    every ink: Ink {
-      notice.count_in(result.pieces, ink) == count_in(@strips[index..index + 2], ink)
-    }
-  }
-
-  rows = @rows_at(index)
-  body = without_foot(rows)
-  continues = ends_with_mark(rows, :continues)
-  prove every set: List<Column> {
-    if @shows(set) and index % 2 == 0 { is_column(body, continues, set, set.size - 1 - index / 2) }
-  } by {
-    column_at(self, set, index, rows, body)
-  }
-
-  prove every ink: Ink {
-    column.count_in(body, ink) == count_in(@strips[index..index + 2], ink)
-  } by {
-    count_in_body(self, index, rows, body, ink)
-  }
-
-  pieces = column.read_pieces(body) catch mistake {
-    cell_index = if mistake.is_in_guide { index + 1 } else { index }
-    fail cells.problem_at(@top + mistake.row, cell_index, mistake.message)
-  }
-
-  Column { pieces, continues }
-}
-
-// Returns a strip of text beside the strip of its guides.
-fn Page.rows_at(self, index: Int) -> List<Row> {
-  require 0 <= index < @strips.size - 1
-
-  claim @has_rows(index, result)
-
-  text = @strips[index]
-  guides = @strips[index + 1]
-  List.filled_by(max(text.size, guides.size), at => Row {
-    text: text.get(at) else :blank,
-    guide: guides.get(at) else :blank,
-  })
-}
-
-fn ends_with_mark(rows: [Row], mark: cells.Mark) -> Bool {
-  rows.last() == Row { text: :mark(mark) }
-}
-
-fn has_foot(rows: [Row]) -> Bool {
-  ends_with_mark(rows, :continues)
-    or (ends_with_mark(rows, :empty_line) and rows[..rows.size - 1].all(row => row == Row {}))
-}
-
-// Leaves out a mark that's about the whole column, and the padding above that.
-fn without_foot(rows: [Row]) -> [Row] {
-  claim is_body(result, rows)
-
-  if not has_foot(rows) { return rows }
-  last = rows[..rows.size - 1].find_last_where(row => row != Row {}) else return rows[..0]
-  rows[..last + 1]
 }

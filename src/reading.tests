@@ -48,29 +48,29 @@ test "a form feed breaks the page, with or without its own line" {
 test "numbers keep their cells" { expect read_text("1 ・20\n2 ・27") == "20\\27\n1\\2\n" }
 
 test "a mistake is reported with its line and cell" {
-  expect read_text("春\n\u{c}\n・秋あ\n・祭冬") fails Problem {
+  expect read_text("春\n\u{c}\n・秋あ\n・祭冬") fails notice.Problem {
     line: 4,
     message: "cell 3 from the left: a guide can't hold 冬. If it's main text, leave a blank column to its left",
   }
 
-  expect read_text("春\n<-") fails Problem {
+  expect read_text("春\n<-") fails notice.Problem {
     line: 2,
     message: "cell 1 from the left: <- has no column to its left",
   }
 
-  expect read_text("秋・春\n・・<-\n・・夏") fails Problem {
+  expect read_text("秋・春\n・・<-\n・・夏") fails notice.Problem {
     line: 2,
     message: "cell 3 from the left: the mark <- doesn't belong here",
   }
 }
 
 test "a mark that means nothing where it stands is refused, and not dropped" {
-  expect read_text("出\n席\n[]") fails Problem {
+  expect read_text("出\n席\n[]") fails notice.Problem {
     line: 3,
     message: "cell 1 from the left: the mark [] doesn't belong here",
   }
 
-  expect read_text(each("車カ\n・--", "春\n祭--\n森も", "森も\n・--\n様")) fails Problem {
+  expect read_text(each("車カ\n・--", "春\n祭--\n森も", "森も\n・--\n様")) fails notice.Problem {
     line: 2,
     message: "cell 2 from the left: the mark -- doesn't belong here",
   }

@@ -1,5 +1,5 @@
-// Why reading a page's cells undoes setting them, and why reading any grid drops nothing.
-part of reading
+// Why reading a page's cells undoes setting them, and why reading any page drops nothing.
+part of strips
 
 // ## Finding the columns
 
@@ -129,26 +129,6 @@ proof fn column_at(page: Page, set: [Column], index: Int, rows: [Row], body: [Ro
 }
 
 // ## Dropping nothing
-
-spec fn follows_form_feeds(row: [u8], line: [u8]) -> Bool {
-  line.ends_with(row) and every byte in line[..line.size - row.size] { byte == cells.page_break[0] }
-}
-
-// The blocks and the open page hold what's been typed, and this many more page breaks.
-spec fn has_kept(
-  typed: Typed,
-  page_breaks: Int,
-  blocks: [Block],
-  page: Page,
-  punctuation: Punctuation,
-) -> Bool {
-  blocks.count(block => block is :page_break)
-      == typed.lines.sum(line => line.page_breaks) + page_breaks
-    and every ink: Ink {
-      blocks.sum(block => block.count_of(ink)) + count_in(page.strips, ink)
-        == typed.count_of(ink, punctuation)
-    }
-}
 
 spec fn count_in_columns(columns: [Column], ink: Ink) -> Int {
   columns.sum(one => notice.count_in(one.pieces, ink))
