@@ -43,7 +43,7 @@ pub fn break_line(line: [Piece], height: Int, no_start: NoStart) -> List<List<Pi
 }
 
 // True if no column may begin inside the run, and the run by itself overflows a column.
-spec fn is_too_tall(run: TooTall, line: [Piece], height: Int, no_start: NoStart) -> Bool {
+pub spec fn is_too_tall(run: TooTall, line: [Piece], height: Int, no_start: NoStart) -> Bool {
   0 <= run.start < run.end <= line.size
     and run.rows == height_of(line[run.start..run.end])
     and run.rows > height

@@ -75,6 +75,12 @@ fn report(exit_code: u8, message: Str) -> u8 {
 }
 
 fn main() -> u8 {
+  // A refusal prints nothing, and success means that the whole conversion was printed.
+  claim if converted failed _ { io.printed() == "".bytes and result is 1 | 2 }
+  claim every converted(_) returned text {
+    result == 3 or (result == 0 and io.printed() == text.bytes)
+  }
+
   options = cli.read<Options>("tategaki") catch e { return cli.report(e) }
   output = converted(options) catch e {
     return match e {

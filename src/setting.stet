@@ -31,8 +31,26 @@ spec fn keeps_rules(page: [Column], style: Style) -> Bool {
     and grid.starts_well(page, style.no_start, style.punctuation)
 }
 
+// The only reasons to refuse a line.
+spec fn cannot_be_set(pieces: [Piece], style: Style) -> Bool {
+  (pieces.size > 0 and style.no_start.forbids(pieces[0].first_glyph()))
+    or any run: TooTall {
+      layout.is_too_tall(run, pieces, style.height, style.no_start)
+    }
+    or any piece in pieces { not turns_back(piece, style.punctuation) }
+}
+
+spec fn turns_back(piece: Piece, punctuation: Punctuation) -> Bool {
+  every text in piece.main_glyphs() + piece.guide_glyphs() {
+    punctuation.to_vertical(text) is not none
+  }
+}
+
 pub fn set_grid(blocks: [Block], style: Style) -> Text {
   claim if succeeds { is_setting(result.bytes, blocks, style) }
+  claim if fails problem {
+    blocks.get(problem.line - 1) is some(:line(pieces)) and cannot_be_set(pieces, style)
+  }
 
   var text = "", page = List<Drawn>()
   spec var earlier: List<List<Column>> = []
@@ -64,6 +82,8 @@ fn set_line(pieces: [Piece], line: Int, style: Style) -> List<Drawn> {
   claim if succeeds {
     grid.content(sources(result)) == notice.items_of(pieces) + [Item.line_end]
   }
+
+  claim if fails problem { problem.line == line and cannot_be_set(pieces, style) }
 
   if pieces.is_empty() {
     return [Drawn { rows: [], continues: false, source: proof_only(Column {}) }]
@@ -105,6 +125,11 @@ fn set_column(pieces: [Piece], continues: Bool, line: Int, style: Style) -> Draw
     result.is_right(style) and result.source == Column { pieces, continues }
   }
 
+  claim if fails problem {
+    problem.line == line and any piece in pieces { not turns_back(piece, style.punctuation) }
+  }
+
+  proof drawing_turns_back(pieces, style.punctuation)
   rows = column.draw(pieces).map(row => Row {
     text: turned(row.text, line, style.punctuation),
     guide: turned(row.guide, line, style.punctuation),

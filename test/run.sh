@@ -26,6 +26,11 @@ test "$code" = 1
 test ! -s out
 grep -qF 'notice: line 1: ｜森《もり》 has to stay in one column, which needs --height 2' err
 
+code=0
+"$PROGRAM" set notice > /dev/full 2> err || code=$?
+test "$code" = 3
+grep -qF 'the output is incomplete' err
+
 # 20,000 pages.
 page='　10月15日、｜神楽《かぐら》を奉納します。
 宮司　｜山田《やまだ》｜薫《かおる》

@@ -26,6 +26,16 @@ spec fn is_set(page: [Drawn], style: Style) -> Bool {
 
 // ## Lines and pages
 
+proof fn drawing_turns_back(pieces: [Piece], punctuation: Punctuation) {
+  claim if every piece in pieces { turns_back(piece, punctuation) } {
+    every row in column.drawing(pieces) {
+      grid.can_turn(row.text, punctuation) and grid.can_turn(row.guide, punctuation)
+    }
+  }
+
+  if pieces.size > 0 { drawing_turns_back(pieces[1..], punctuation) }
+}
+
 proof fn content_of_parts(columns: [Column], parts: [List<Piece>]) {
   require columns.size == parts.size, columns.size > 0
   require every at, one in columns {
