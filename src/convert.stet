@@ -24,6 +24,10 @@ pub fn to_vertical(text: Str, style: Style) -> Text {
 
 pub fn to_horizontal(grid: Str, punctuation: Punctuation) -> Text {
   claim if succeeds {
+    reading.keeps_all(grid, horizontal.parse(result), punctuation)
+  }
+
+  claim if succeeds {
     horizontal.parse(result) == reading.read_grid(grid, punctuation)
   }
 

@@ -57,6 +57,36 @@ test "every three awkward texts in a row read back" {
   }
 }
 
+// A supplied table may turn any of these into any other.
+const awkward_forms: List<Text> = [
+  "1",
+  "-",
+  "|",
+  "_",
+  ".",
+  "\\",
+  "｜",
+  "《",
+  "［",
+  "＃",
+  "※",
+  "ｶﾞ",
+  "森",
+  "も",
+  "︒\u{fe00}",
+]
+
+test "awkward text reads back with any two forms swapped" {
+  set_time_limit(120s)
+  first = each(awkward_forms)
+  text = awkward.flat_map(above => awkward.map(below => "{above}{below}\n")).join("")
+  for second in awkward_forms.filter(form => form > first) {
+    punctuation = Punctuation.parse("{first} {second}\n{second} {first}")
+    style = Style { height: 5, punctuation, no_start: NoStart.parse("", punctuation) }
+    expect to_horizontal(to_vertical(text, style), punctuation) == text
+  }
+}
+
 test "a narrow space isn't lost at the end of a row" {
   style = style_of(4)
   expect to_horizontal(to_vertical("  \n", style), style.punctuation) == "  \n"

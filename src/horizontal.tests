@@ -64,3 +64,31 @@ test "every way to put digits in five cells is kept" {
   line = plain_line(List.filled_by(5, _ => each("1", "23", "日", "\\")))
   expect parse(write(line)) == line
 }
+
+// The claims on parsing ignore backslashes, and don't say which digits share a cell.
+test "every short text of digits and backslashes has the cells that README.md describes" {
+  text = List.filled_by(6, _ => each("1", "2", "\\", "｜", "日")).join("")
+  if model_cells(text) is some(glyphs) {
+    expect parse(text) == plain_line(glyphs.map(one => one[..]))
+  } else {
+    expect parse(text) fails Problem { line: 1, .. }
+  }
+}
+
+// Returns none for a text that has to be refused.
+fn model_cells(text: Str) -> List<Text>? {
+  if text == "" { return [] }
+  digits = text[..text.bytes.find_where(byte => not byte.is_digit()) else text.size]
+  if digits != "" {
+    rest = text[digits.size..]
+    is_divided = rest.starts_with("\\1") or rest.starts_with("\\2")
+    run: List<Text> = if digits.size == 2 { [digits] } else { digits.char_list().map(c => "{c}") }
+    return run + try model_cells(if is_divided { rest[1..] } else { rest })
+  }
+
+  for markup in ["\\", "｜"] {
+    if text.strip_prefix("\\{markup}") is some(rest) { return ["{markup}"] + try model_cells(rest) }
+  }
+
+  ["日"] + try model_cells(try text.strip_prefix("日"))
+}
