@@ -79,18 +79,28 @@ line of the text, unless it's marked. Only a few things need a mark:
 
 ## What's proved, checked and tested
 
-**Proved,** for the code that breaks a line into columns and draws each one:
-- The columns hold the whole line in order, and never split a guided word or a two-digit cell.
-- No column begins with a character that the table forbids. Looking it up there is only tested.
-- No column is taller than `--height`, not counting the row for `<-`.
-- A line is refused as too tall only if part of it allows no break and overflows a column.
+**Proved,** for every input, height and pair of tables. The proofs don't rule out a crash.
 
-It's also proved that the vertical form given to a character turns back into that character.
+| What's proved | Where | Where the proof stops |
+|-|-|-|
+| Parsing horizontal text drops, adds and moves no character, and each guide keeps the word that it was written with. The same goes for writing a line. | `horizontal.parse`, `write_line` | It ignores backslashes, and doesn't say which digits share a cell. |
+| The printed grid holds the whole notice in order, with its lines and page breaks. A word and its guide are whole and side by side in one column, and a two-digit cell stays one cell. | `setting.set_grid` | src/grid.stet defines a grid's bytes. That they line up on a screen depends on the font. |
+| No text or guide is printed below `--height` rows, and there's at most one more row, for `<-`. | `setting.set_grid` | |
+| No printed column begins with a character that the no-start table lists, or with its vertical form, even with a variation selector. | `setting.set_grid`, `NoStart.forbids` | It starts from the tables as they were parsed. |
+| A line that parses is only refused if it begins with a forbidden character, has a part that allows no break and overflows a column, or holds a vertical form that would read back as something else. The refusal names that line. | `setting.set_grid` | It doesn't say that columns are filled as far as they can be. |
+| Reading the cells of a page that was set gives back exactly its lines, words and guides, and turned punctuation turns back. | `Page.read_lines`, `column.read_pieces`, `reading.turned_back` | It starts from cells. That a printed grid divides into the same pages and cells again isn't proved. |
+| Reading any grid, even one typed by hand, drops and adds no character or page break. Within a column, the text and the guides each keep their order. | `reading.read_grid`, `column.read_pieces` | It leaves out padding, full-width spaces and marks. For a hand-typed page, it doesn't say which columns are guides, or how columns make up lines. |
+| A refusal prints nothing to standard output. A conversion that succeeds is printed whole, or else the exit code is 3. | `main` | It doesn't cover reading the options and the files. |
 
 **Checked on every run:** each command reads its own output back, and stops without printing unless
-it finds the same text, guides, number cells, lines and page breaks. That the check never fails is
+it finds the same text, guides, number cells, lines and page breaks as it found in its input. So the
+round trip as a whole is checked, and only the parts above are proved. That the check never fails is
 only tested.
 
-**Only tested:** parsing the text and the tables, arranging columns on a page, and reading grids.
-The tests compare grids with a separate model, set awkward text and read it back byte for byte, and
-run notices of a few megabytes.
+**Only tested:** the rest, which includes all of the table's last column except for fonts.
+- src/setting_model.tests compares whole grids with a separate model's, under three pairs of tables.
+- src/reading_model.tests types grids as people might, and compares what's read with what was meant.
+- Each entry of the two built-in tables is tested, and so is the absence of any other character.
+- Awkward text is set and read back byte for byte, and so are the characters of Unicode's planes 0,
+  1 and 14. Text and grids that have to be refused are tested by examples.
+- test/run.sh runs the built program on notices of a few megabytes.
