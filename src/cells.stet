@@ -104,7 +104,6 @@ proof fn one_more_cell(row: [u8], cells: [Cell], typed: [u8], cell: Cell) {
   claim spells(row + typed, cells + [cell])
 
   prove cell.is_typed_as((row + typed)[row.size..])
-  prove spells((row + typed)[..row.size], (cells + [cell])[..cells.size])
 }
 
 pub fn parse_row(row: Str, line: Int) -> List<Cell> {

@@ -209,8 +209,9 @@ fn read_guided(rows: [Row], top: Int) -> GuidedWord {
 
   var word = List<Text>(), guide = List<Text>()
   for offset, row in rows {
+    // The word and the guide hold the glyphs of the rows above.
     invariant word == rows[..offset].flat_map(above => above.text.glyphs())
-    invariant guide == rows[..offset].flat_map(above => above.guide.glyphs())
+      and guide == rows[..offset].flat_map(above => above.guide.glyphs())
     invariant every drawn: GuidedWord {
       if rows == guided_drawing(drawn) {
         word == drawn.word.first_items(offset) and guide == drawn.guide.first_items(offset)

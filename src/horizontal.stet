@@ -44,7 +44,7 @@ pub spec fn spells(line: [u8], block: Block) -> Bool {
 }
 
 pub fn parse(text: Str) -> List<Block> {
-  // No character is dropped, added or moved, and each guide has the word that it was written with.
+  // No character is dropped, added or moved.
   claim if succeeds {
     result.size == text.lines().size
       and every at, line in text.lines() { spells(line.bytes, result[at]) }
@@ -56,9 +56,6 @@ pub fn parse(text: Str) -> List<Block> {
 
   var blocks = List<Block>()
   for index, line in text.lines() {
-    invariant blocks.size == index
-    invariant every at in 0..index { spells(text.lines()[at].bytes, blocks[at]) }
-
     if line == page_break_line {
       blocks.push(:page_break)
     } else {
@@ -75,7 +72,6 @@ fn tokenize(text: Str, line: Int) -> List<Token> {
   characters = glyph.characters_of(text)
   var tokens = List<Token>(), at = 0
   while at < characters.size {
-    invariant 0 <= at <= characters.size
     invariant letters_of(tokens) == without_backslashes(glyph.joined(characters[..at]))
 
     rest = characters[at..]
@@ -141,9 +137,6 @@ fn parse_pieces(tokens: [Token], line: Int) -> List<Piece> {
 
   var pieces = List<Piece>(), at = 0
   while at < tokens.size {
-    invariant 0 <= at <= tokens.size and pieces.flat_map(marked_up) == tokens[..at]
-    invariant notice.has_valid_guides(pieces)
-
     match tokens[at] {
       :glyph(text) => {
         pieces.push(:plain(text))

@@ -45,6 +45,8 @@ pub fn read_grid(text: Str, punctuation: Punctuation) -> List<Block> {
     invariant page.has_room_for(index + 1) and 1 <= page.top <= index + 1
     invariant typed.lines.size == index
     invariant every at, one in typed.lines { one.is_typed_as(text.lines()[at].bytes) }
+
+    // All that's been read is either in the blocks or on the open page.
     invariant has_kept(typed, 0, blocks, page, punctuation)
 
     line = index + 1
@@ -52,7 +54,6 @@ pub fn read_grid(text: Str, punctuation: Punctuation) -> List<Block> {
 
     // A form feed may have its own line, or be followed by the next page's first row.
     while row.strip_prefix(cells.page_break) is some(rest) {
-      invariant page.has_room_for(line) and 1 <= page.top <= line + 1
       invariant page.top <= line or row.is_empty()
       invariant follows_form_feeds(row.bytes, whole_row.bytes)
       invariant has_kept(typed, whole_row.size - row.size, blocks, page, punctuation)

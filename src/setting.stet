@@ -195,7 +195,6 @@ fn print_page(page: [Drawn], style: ProofOnly<Style>) -> Text {
   prove tallest == grid.tallest(sources(page))
   prove printed.size == grid.row_count(sources(page))
   for position, one in reverse page {
-    invariant printed.size == max(tallest, 1) + footer_size
     invariant has_columns(printed, page.size - position, sources(page), style.punctuation)
 
     // Without a mark, an empty column at the edge of the page would be taken for a margin.

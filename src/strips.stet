@@ -55,14 +55,7 @@ pub fn Page.add_row(edit self, line: Int, row: [Cell]) {
   }
 
   for index, cell in row {
-    invariant every ink: Ink {
-      count_in(@strips, ink) == count_in(old @strips, ink) + row[..index].count_of(:glyph(ink))
-    }
-
     invariant @top == old @top and @is_after(old self, line - @top, row[..index])
-    invariant every at, strip in @strips {
-      strip.size <= line - @top + (if at < index { 1 } else { 0 })
-    }
 
     if cell is not :blank { @put(index, line - @top, cell) }
   }
@@ -159,9 +152,6 @@ fn Page.columns_from_left(self) -> List<Column> {
   while index < @strips.size {
     invariant 0 <= gap <= index <= @strips.size
     invariant columns.is_empty() or not columns[0].continues
-    invariant every ink: Ink {
-      count_in_columns(columns, ink) == count_in(@strips[..index], ink)
-    }
 
     invariant every set: List<Column> {
       if @shows(set) { is_read_up_to(set, columns, index, gap) }

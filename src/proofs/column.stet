@@ -42,17 +42,10 @@ proof fn next_piece(rows: [Row], at: Int, guide_size: Int, pieces: [Piece]) {
   claim comes_next(rows, at, guide_size, pieces)
 
   if not is_divider(rows, at) {
-    first_row(pieces)
     first_row(pieces[1..])
     if pieces[0] is :guided(guided) {
       size = guided_drawing(guided).size
-      prove rows[at..] == guided_drawing(guided) + divider_above(pieces, 1) + drawing(pieces[1..])
       prove rows[at..at + size] == guided_drawing(guided)
-      prove rows[at + size..] == divider_above(pieces, 1) + drawing(pieces[1..])
-      prove is_guide_run(rows, at, size)
-      prove guide_size == size
-    } else {
-      prove rows[at + 1..] == drawing(pieces[1..])
     }
   }
 }

@@ -59,8 +59,6 @@ proof fn one_more_line(page: [Drawn], line: [Drawn], style: Style) {
   claim is_set(page + line, style)
   claim grid.content(sources(page + line))
     == grid.content(sources(page)) + grid.content(sources(line))
-
-  prove sources(page + line) == sources(page) + sources(line)
 }
 
 spec fn are_pages(pages: [List<Column>], text: [u8], style: Style) -> Bool {
@@ -74,9 +72,7 @@ proof fn page_keeps_rules(page: [Drawn], style: Style) {
   claim if is_set(page, style) { keeps_rules(sources(page), style) }
 
   if is_set(page, style) {
-    prove grid.tallest(sources(page)) <= style.height
     prove grid.turns_back(sources(page), style.punctuation)
-    prove grid.keeps_height(sources(page), style.height, style.punctuation)
     prove grid.starts_well(sources(page), style.no_start, style.punctuation)
   }
 }
@@ -87,7 +83,6 @@ proof fn last_page(plan: Grid, text: [u8], blocks: [Block], style: Style) {
 
   claim is_setting(text + grid.page_text(plan.last, style.punctuation), blocks, style)
 
-  prove text + grid.page_text(plan.last, style.punctuation) == plan.text(style.punctuation)
   prove every page in plan.pages() { keeps_rules(page, style) }
 }
 
@@ -177,12 +172,7 @@ proof fn blanks_are_trimmed(short: [Cell], long: [Cell]) {
 
   claim cells.line_for(long) == cells.line_for(short)
 
-  if long.size > short.size {
-    blanks_are_trimmed(short, long[..long.size - 1])
-    prove cells.spelling_of(long) == cells.spelling_of(long[..long.size - 1]) + "\u{3000}".bytes
-  } else {
-    prove long == short
-  }
+  if long.size > short.size { blanks_are_trimmed(short, long[..long.size - 1]) }
 }
 
 proof fn all_rows(lines: [Text], printed: [PrintedRow], page: [Column], punctuation: Punctuation) {

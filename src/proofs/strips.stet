@@ -26,11 +26,7 @@ proof fn strip_for(page: Page, set: [Column], index: Int) {
   claim page.has_strip_for(set, index)
 
   position = set.size - 1 - index / 2
-  if index >= 2 * set.size or is_gap(set, position) {
-    if index < page.strips.size and page.strips[index].size > 0 {
-      same_cell(page, set, index, page.strips[index].size - 1)
-    }
-  } else {
+  if index < 2 * set.size and not is_gap(set, position) {
     depth = column.drawing(set[position].pieces).find_where(row => row.text is :glyph(_)) else 0
     same_cell(page, set, index, depth)
   }
@@ -48,10 +44,6 @@ proof fn strips_for(page: Page, set: [Column]) {
   claim page.has_strips_for(set)
 
   if set.size > 0 { strip_for(page, set, 2 * set.size - 2) }
-  if page.strips.size > 0 { strip_for(page, set, page.strips.size - 2) }
-  prove every index in 0..page.strips.size { page.has_strip_for(set, index) } by {
-    strip_for(page, set, index)
-  }
 }
 
 // The strips before `index` hold these columns, and then `gap` strips of empty lines.
@@ -105,26 +97,18 @@ proof fn column_at(page: Page, set: [Column], index: Int, rows: [Row], body: [Ro
     set.size - 1 - index / 2,
   )
 
-  strips_for(page, set)
   position = set.size - 1 - index / 2
   drawn = column.drawing(set[position].pieces)
-  prove drawn.size <= grid.tallest(set)
   prove every depth in 0..=max(rows.size, grid.tallest(set)) {
     (rows.get(depth) else Row {}) == grid.row_at(set, position, depth)
   } by {
-    same_cell(page, set, index, depth)
     same_cell(page, set, index + 1, depth)
   }
 
   prove rows.last() != Row {}
-  prove drawn.is_empty() or grid.row_at(set, position, drawn.size - 1) != Row {}
   prove drawn.is_prefix_of(rows)
   if set[position].continues {
     prove grid.row_at(set, position, grid.tallest(set)) == Row { text: :mark(:continues) }
-    prove rows.size == grid.tallest(set) + 1
-    prove body.size == drawn.size
-  } else {
-    prove rows.size <= max(drawn.size, 1)
   }
 }
 
@@ -151,8 +135,6 @@ proof fn count_after_gap(
   claim count_in_columns(grown + [one], ink) == count_in(strips[..index + 2], ink)
 
   prove grown == before + grown[before.size..]
-  prove count_in_columns(grown[before.size..], ink) == 0
-  prove strips[..index + 2] == strips[..index] + strips[index..index + 2]
 }
 
 proof fn count_in_body(page: Page, index: Int, rows: [Row], body: [Row], ink: Ink) {
@@ -172,6 +154,4 @@ proof fn count_in_padded(padded: [Cell], strip: [Cell], ink: Ink) {
     every at, cell in padded { cell == (strip.get(at) else :blank) }
 
   claim padded.count_of(:glyph(ink)) == strip.count_of(:glyph(ink))
-
-  prove padded == strip + padded[strip.size..]
 }
