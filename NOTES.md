@@ -37,7 +37,7 @@
 - Punctuation that has a variation selector is only turned if the table lists it with that selector.
 - A grid's left and right margins are ignored, and so is one extra blank column between two lines.
   Blanks above a column's text are read as spaces.
-- A mark that means nothing where it stands is refused, since it may have been meant as text. That
-  covers `[]` in a column that has text, and `--` without a guide just above it and just below it.
+- `[]` is refused in a column that has text, and so is `--` without a guide just above it and just
+  below it, since either may have been meant as text.
 - A symbol such as ※ or ○ is set with a space after it, as most terminals need. It's read with or
   without one, since Japanese editors show it wide.
