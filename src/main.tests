@@ -62,3 +62,12 @@ test "a missing file or a wrong option exits with 2" with scenarios {
     expect run_command("").exit_code == 2
   })
 }
+
+test "a character that the no-start table lists with a mark doesn't begin a column" with scenarios {
+  with_tool(() => {
+    write_file("starts", "‼\u{fe0f}\nｯｰﾞ\nゕゖ\u{3099}\u{309a}゛゜\nゝゝ\u{3099}\n")
+    last = each("‼", "ｰ", "ゖ", "ゞ")
+    expect run_command("set --height 2 --no-start starts", input: "春夏{last}").stdout
+      == "夏\u{3000}春\n{last}\n\u{3000}\u{3000}<-\n"
+  })
+}
