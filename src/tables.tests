@@ -49,6 +49,31 @@ test "a listed character's vertical form is allowed as text, if it's printed as 
   expect no_start.forbids("｜\u{fe00}")
 }
 
+// The ways in which a file may hold a character: alone, decomposed, or with a mark after it.
+fn spellings_of(character: Str) -> List<Text> {
+  marks = ["", "\u{fe00}", "\u{fe0f}", "\u{e0100}", "\u{3099}", "\u{309a}", "\u{200d}"]
+  [unicode.nfd(character)] + marks.map(mark => "{character}{mark}")
+}
+
+test "a listed character is forbidden, however the table and the notice spell it" {
+  punctuation = Punctuation.parse("。 ︒")
+  character = each("。", "︒", "?", "ｰ", "ゖ", "ゝ", "ゞ", "ヾ", "葛")
+  separator = each("", " ", "\n")
+  for listed in spellings_of(character) {
+    no_start = NoStart.parse(["ッ", listed[..], "ャ"].join(separator), punctuation)
+    for written in spellings_of(punctuation.to_horizontal(character)) {
+      expect no_start.forbids(written)
+    }
+
+    expect no_start.forbids("ッ") and no_start.forbids("ャ")
+    expect not ["祭", "け", "ツ", "、", " "].any(other => no_start.forbids(other))
+  }
+}
+
+test "listing a voiced kana doesn't forbid the unvoiced one" {
+  expect not NoStart.parse("ヴ", Punctuation.parse("")).forbids("ウ")
+}
+
 // Returns every character that passes the test, in the order of their code points.
 fn characters_where(passes: fn(Str) -> Bool) -> Text {
   var found = ""
