@@ -30,9 +30,10 @@
   refused, since they can't have a cell.
 - A vertical form such as ︒ is refused in horizontal text, since it would read back as 。, unless the
   table gives it a form of its own. No two characters in a table may have the same vertical form.
-- The no-start table may list a character in either form, and that forbids both, with or without a
-  variation selector or an accent. It applies to the main text, and not to a guide's first
-  character. Listing ー doesn't forbid the text `\｜`, which is printed as ￣.
+- The no-start table may list a character in either form, and that forbids both. A variation
+  selector or a separate accent after it makes no difference, in the table or in the notice. ヴ as
+  one code point is another character than ウ. The table applies to the main text, and not to a
+  guide's first character. Listing ー doesn't forbid the text `\｜`, which is printed as ￣.
 - A digit in the no-start table also forbids the two-digit cells that begin with it.
 - Punctuation that has a variation selector is only turned if the table lists it with that selector.
 - A grid's left and right margins are ignored, and so is one extra blank column between two lines.

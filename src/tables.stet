@@ -61,8 +61,19 @@ pub fn NoStart.built_in(punctuation: Punctuation) -> NoStart {
 
 pub fn NoStart.parse(text: Str, punctuation: Punctuation) -> NoStart {
   var listed = Set<Text>()
-  for index, row in text.lines() { listed.extend(characters_in(row, index + 1)) }
+  for index, row in text.lines() {
+    listed.extend(characters_in(row, index + 1).flat_map(entry => listed_by(entry)))
+  }
+
   NoStart { listed, punctuation }
+}
+
+// An entry also lists the character that's under its marks, and ゞ whether it has one code point or
+// two.
+fn listed_by(entry: Str) -> List<Text> {
+  composed = unicode.nfc(entry)
+  character = composed.first_chars(1)
+  [entry, entry.first_chars(1), character, unicode.nfd(character)]
 }
 
 // A variation selector or an accent doesn't make a glyph a different character.
