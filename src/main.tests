@@ -71,3 +71,12 @@ test "a character that the no-start table lists with a mark doesn't begin a colu
       == "夏\u{3000}春\n{last}\n\u{3000}\u{3000}<-\n"
   })
 }
+
+test "a table whose lines end with CR alone is obeyed" with scenarios {
+  with_tool(() => {
+    write_file("forms", "# forms\r。 ︒\r")
+    write_file("starts", "# stops\r。\r")
+    expect run_command("set --height 2 --punctuation forms --no-start starts", input: "春夏。")
+      == CommandResult { stdout: "夏\u{3000}春\n︒\n\u{3000}\u{3000}<-\n" }
+  })
+}
