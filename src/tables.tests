@@ -49,6 +49,29 @@ test "a listed character's vertical form is allowed as text, if it's printed as 
   expect no_start.forbids("｜\u{fe00}")
 }
 
+// Each of these ends a line in Unicode, and so in some editor.
+const line_endings: List<Text> = [
+  "\n",
+  "\r\n",
+  "\r",
+  "\u{b}",
+  "\u{c}",
+  "\u{85}",
+  "\u{2028}",
+  "\u{2029}",
+]
+
+test "a table has the same entries and line numbers, however its lines end" {
+  first = each(line_endings)
+  later = each(line_endings)
+  text = "{each("", "\u{feff}")}# 春秋{first}。 ︒{later}# 夏冬{later}{later}、 ︑{later}"
+  punctuation = Punctuation.parse(text)
+  expect punctuation.verticals.keys() == ["。", "、"]
+  expect NoStart.parse(text, punctuation).listed == Set.of<Text>(["。", "︒", "、", "︑"])
+  expect Punctuation.parse("{text}\u{200b}") fails Problem { line: 6, .. }
+  expect NoStart.parse("{text}\u{200b}", punctuation) fails Problem { line: 6, .. }
+}
+
 // The ways in which a file may hold a character: alone, decomposed, or with a mark after it.
 fn spellings_of(character: Str) -> List<Text> {
   marks = ["", "\u{fe00}", "\u{fe0f}", "\u{e0100}", "\u{3099}", "\u{309a}", "\u{200d}"]
