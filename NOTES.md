@@ -34,6 +34,8 @@
   selector or a separate accent after it makes no difference, in the table or in the notice. ヴ as
   one code point is another character than ウ. The table applies to the main text, and not to a
   guide's first character. Listing ー doesn't forbid the text `\｜`, which is printed as ￣.
+- In a table, a line that begins with `#` is a comment, and a `#` anywhere else is an entry. Its
+  lines may end in any way, such as with CR alone. A notice's have to end with LF or CR LF.
 - A digit in the no-start table also forbids the two-digit cells that begin with it.
 - Punctuation that has a variation selector is only turned if the table lists it with that selector.
 - A grid's left and right margins are ignored, and so is one extra blank column between two lines.

@@ -17,7 +17,7 @@ pub fn Punctuation.built_in() -> Punctuation {
 
 pub fn Punctuation.parse(text: Str) -> Punctuation {
   var punctuation = Punctuation { verticals: Map(), horizontals: Map() }
-  for index, row in text.lines() {
+  for index, row in rows_of(text) {
     line = index + 1
     characters = characters_in(row, line)
     if characters.is_empty() { continue }
@@ -61,7 +61,7 @@ pub fn NoStart.built_in(punctuation: Punctuation) -> NoStart {
 
 pub fn NoStart.parse(text: Str, punctuation: Punctuation) -> NoStart {
   var listed = Set<Text>()
-  for index, row in text.lines() {
+  for index, row in rows_of(text) {
     listed.extend(characters_in(row, index + 1).flat_map(entry => listed_by(entry)))
   }
 
@@ -121,6 +121,13 @@ fn NoStart.lists_across(self, across: Str) -> Bool {
 fn NoStart.lists_down(self, down: Str) -> Bool {
   @listed.has(down) or @listed.has(@punctuation.to_horizontal(down))
 }
+
+// A comment would swallow the entries after any line ending that wasn't known as one.
+fn rows_of(text: Str) -> List<Str> {
+  text.lines().flat_map(line => unicode.split_where(line, ends_line))
+}
+
+fn ends_line(c: Char) -> Bool { c is '\n'..='\r' | '\u{85}' | '\u{2028}' | '\u{2029}' }
 
 fn characters_in(row: Str, line: Int) -> List<Text> {
   var characters = List<Text>()
