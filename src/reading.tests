@@ -77,3 +77,10 @@ test "a mark that means nothing where it stands is refused, and not dropped" {
 }
 
 test "an empty line's mark may be in any row" { expect read_text("・・春\n[]・祭") == "春祭\n\n" }
+
+test "a grid that's padded with no-break spaces is refused, and not read as guides" {
+  expect read_text("\u{a0} お\n\u{a0} み\n\u{a0} く\n\u{a0} じ") fails notice.Problem {
+    line: 1,
+    message: "U+00A0 can't be set in a cell",
+  }
+}

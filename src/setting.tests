@@ -63,3 +63,10 @@ test "a vertical stop with a variation selector doesn't begin a column" {
     message: "あ︒\u{fe00} has to stay in one column, which needs --height 2 or more",
   }
 }
+
+test "a soft hyphen is refused, and doesn't let a stop show at the top of a column" {
+  expect set_text("春夏\u{ad}。", 2) fails Problem {
+    line: 1,
+    message: "U+00AD can't be set in a cell",
+  }
+}
