@@ -192,3 +192,30 @@ test "no code point is dropped: each is refused by both commands, or else kept b
     expect to_horizontal("春\n{c}\n秋\n", punctuation) == "春{c}秋\n"
   }
 }
+
+// Every character that shows nothing: Unicode's spaces, the ones that it says to ignore, and the
+// braille cell that has no dots.
+fn invisible_characters() -> List<Char> {
+  var characters: List<Char> = ['\u{2800}']
+  for property in ["White_Space", "Default_Ignorable_Code_Point"] {
+    ranges = unicode.property_ranges(property) else panic("Unicode has this property")
+    for range in ranges.chunks(2) {
+      for code in range[0]..=range[1] {
+        characters.push(Char.of(u32(code)) else panic("none of these is a surrogate"))
+      }
+    }
+  }
+
+  characters
+}
+
+test "whatever looks blank is refused by both commands, unless it's one of the two spaces" {
+  set_time_limit(120s)
+  style = style_of(9)
+  before = each("", " ", "\u{3000}", "\u{a0}")
+  for c in invisible_characters() {
+    if c is '\n' | '\u{c}' | ' ' | '\u{3000}' { continue }
+    expect to_vertical("春\n{before}{c}秋\n", style) fails Problem { line: 2, .. }
+    expect to_horizontal("春\n{before}{c}秋\n", style.punctuation) fails Problem { line: 2, .. }
+  }
+}
