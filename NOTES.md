@@ -27,7 +27,8 @@
 - A number of three or more digits may break between columns.
 - A page is as wide as its text needs. Page breaks are never added, and no line crosses one.
 - Tabs, invisible characters and characters that join their neighbors, such as a stray accent, are
-  refused, since they can't have a cell.
+  refused, since they can't have a cell. So is every space but the half-width and the full-width
+  one, such as a no-break space. An invisible mark on a visible character is kept with it.
 - A vertical form such as ︒ is refused in horizontal text, since it would read back as 。, unless the
   table gives it a form of its own. No two characters in a table may have the same vertical form.
 - The no-start table may list a character in either form, and that forbids both. A variation

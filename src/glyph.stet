@@ -3,6 +3,7 @@
 import unicode
 
 pub const wide_space = "\u{3000}"
+const blank_braille = '\u{2800}'
 
 // Any glyph but the wide space, which a grid also uses for padding.
 pub type Ink = Text where it != wide_space
@@ -40,7 +41,12 @@ pub fn first_char(glyph: Str) -> Char {
 // Returns true if a character can have a cell to itself. A grid gives it new neighbors, so it must
 // not be one that joins onto whatever is next to it, as a stray accent or half a flag does.
 pub fn fits_a_cell(character: Str) -> Bool {
-  if character.char_list().any(c => c.is_unsafe_to_print()) { return false }
+  chars = character.char_list()
+  if chars.any(c => c.is_unsafe_to_print()) { return false }
+
+  // Anything else that looks blank would be text that people take for padding.
+  if character == " " or character == wide_space { return true }
+  if chars.all(is_invisible) { return false }
 
   // A Hangul syllable takes on every kind of mark, and loose Hangul vowels too. The other ways to
   // join all show when the character is next to itself, or its first code point is before a space.
@@ -48,6 +54,10 @@ pub fn fits_a_cell(character: Str) -> Bool {
   unicode.char_width(first) > 0
     and unicode.display_width(character) <= 2
     and unicode.grapheme_count("가{character}{character} {first} ") == 6
+}
+
+fn is_invisible(c: Char) -> Bool {
+  c.is_space() or unicode.is_default_ignorable(c) or c == blank_braille
 }
 
 // Says why a character was refused. It's named by its code points, since it may be invisible.
