@@ -1,27 +1,7 @@
 # Notes
 
 ## Open questions about the spec
-- **What do the committee's grids look like?** The spec has no sample. We read them as manuscript
-  paper: the column that touches the right of a text column holds its guides, and a guide belongs
-  to exactly the characters beside it. A grid whose text columns touch is refused if that puts a
-  kanji in a guide. If the touching column has no kanji, it's read as a guide, with no warning.
-- **Do the committee's guides line up with their words?** We assume so. もり beside 森様 is read as
-  `｜森様《もり》`, and もず beside the top of 百舌鳥 as `｜百舌《もず》鳥`, with no warning. A list of
-  names could settle these.
-- **How does the committee divide pages?** We only know form feeds. Two grids with a blank line
-  between them are read as one tall page, which joins unrelated columns. Blanks after a form feed
-  on its line are the new page's first row, so they put a space at the top of each column.
-- **What is "forbidden opening punctuation"?** We take it to be the characters that may not open a
-  column, such as 。 and 」, and not opening brackets. Whatever the table lists is obeyed.
-- **What if a line itself begins with such a character?** No column break can help, so the notice
-  is refused, even a title such as ～ご案内～. A space before the character gets it set.
-- **Does anyone type ¥ as a backslash,** as Japanese Windows does? It's refused, except between two
-  digits, where it's markup. So `1\500` is set as 1500, with no warning. Another divider would
-  avoid that.
-- **Is １０ in full-width digits a two-digit number?** We say no, so it has two cells, and a column may
-  break between them.
-- **Who supplies the tables?** The user may, as files. Ordinary ones are built in. A list from a word
-  processor may be refused until its loose ﾞ and ﾟ are taken out.
+None.
 
 ## Rules that must always hold
 1. A notice that I set vertically reads back with the same text, guides, lines and page breaks.
@@ -34,6 +14,13 @@
 ## Other rules that a user would notice
 - Output has LF line endings, a final newline and no byte order mark, whatever the input had. A
   backslash that wasn't needed, as in `1\2\3`, isn't written back.
+- In a grid, the column that touches the right of a text column is a guide, and is refused if it has
+  a kanji. A guide belongs to exactly the characters beside it. There's no list of names.
+- Only a form feed divides a grid's pages. A blank line can't, since `set` prints blank rows inside
+  a page.
+- The forbidden starts are whatever the no-start table lists, built in or supplied. A line that
+  begins with one, such as ～ご案内～, is refused. One may stand just below a space.
+- Full-width １０ has two cells, so a column may break between them.
 - A column is filled as far as it can be. A forbidden character takes the character or guided word
   before it to the next column, and never hangs below the last row.
 - A number of three or more digits may break between columns.

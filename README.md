@@ -77,6 +77,49 @@ line of the text, unless it's marked. Only a few things need a mark:
 | `[]` | at the edge of a page | an empty line, which is two blank columns anywhere else |
 | a form feed | on its own line | a page break |
 
+### Check what's read from a hand-typed grid
+
+`read` can misread these grids **with no warning.**
+
+**A touching column with no kanji is taken for a guide.** If it's main text, leave a blank column
+between the two.
+
+```
+神お　　　　　　神　お
+楽み　　　　　　楽　み
+奉く　　　　　　奉　く
+納じ　　　　　　納　じ
+```
+
+The left grid reads as `｜神楽奉納《おみくじ》`. Retyped as on the right, it's the lines `おみくじ` and
+`神楽奉納`.
+
+**A guide that overhangs its word, or falls short, takes the wrong word,** since there's no list of
+names. Leave blanks below a short word, and put `||` below a short guide.
+
+```
+百も森も　　　　百も森も
+舌ず様り　　　　舌ず　り
+鳥　　　　　　　鳥||様
+```
+
+The left grid reads as `｜森様《もり》` and `｜百舌《もず》鳥`. Retyped as on the right, it's
+`｜森《もり》様` and `｜百舌鳥《もず》`.
+
+**A blank line doesn't divide pages,** so the columns above and below it are joined. Put a form feed
+(U+000C, or Ctrl-L, shown here as `^L`) on that line.
+
+```
+秋　　　　　　　秋
+祭　　　　　　　祭
+　　　　　　　　^L
+神　　　　　　　神
+楽　　　　　　　楽
+```
+
+The left grid reads as the one line `秋祭　神楽`. Retyped as on the right, it's `秋祭`, a page break
+and `神楽`.
+
 ## What's proved, checked and tested
 
 **Proved,** for every input, height and pair of tables. The proofs don't rule out a crash, or that a

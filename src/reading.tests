@@ -84,3 +84,12 @@ test "a grid that's padded with no-break spaces is refused, and not read as guid
     message: "U+00A0 can't be set in a cell",
   }
 }
+
+test "the grids that README.md warns of read as it says, before and after they're retyped" {
+  expect read_text("神お\n楽み\n奉く\n納じ") == "｜神楽奉納《おみくじ》\n"
+  expect read_text("神・お\n楽・み\n奉・く\n納・じ") == "おみくじ\n神楽奉納\n"
+  expect read_text("百も森も\n舌ず様り\n鳥") == "｜森様《もり》\n｜百舌《もず》鳥\n"
+  expect read_text("百も森も\n舌ず・り\n鳥||様") == "｜森《もり》様\n｜百舌鳥《もず》\n"
+  expect read_text("秋\n祭\n\n神\n楽") == "秋祭\u{3000}神楽\n"
+  expect read_text("秋\n祭\n\u{c}\n神\n楽") == "秋祭\n［＃改ページ］\n神楽\n"
+}
