@@ -80,3 +80,24 @@ test "a table whose lines end with CR alone is obeyed" with scenarios {
       == CommandResult { stdout: "夏\u{3000}春\n︒\n\u{3000}\u{3000}<-\n" }
   })
 }
+
+test "a backslash that wouldn't be read back is refused" with scenarios {
+  with_tool(() => {
+    line = each(`お守り1\500`, `1\2\3`, `\［注］`, `｜1\500《ねだん》`, `｜札《1\2\3》`, `\500`)
+    expect run_command("set", input: "秋祭\n{line}\n") == refused(
+      `standard input: line 2: a backslash wouldn't read back. Remove the backslash, or write \\ or ￥`
+    )
+  })
+}
+
+test "a backslash that's read back is accepted" with scenarios {
+  with_tool(() => {
+    lines = "1\\\\500\n20\\27\n1\\2\n10\\500\n\\［＃\n"
+    columns = "﹇・10・1 ・20・1\n＃・5 ・2 ・27・\\\n・・0 ・・・・・5\n・・0 ・・・・・0\n・・・・・・・・0\n".replace(
+      "・",
+      "\u{3000}",
+    )
+    expect run_command("set", input: lines) == CommandResult { stdout: columns }
+    expect run_command("read", input: columns) == CommandResult { stdout: lines }
+  })
+}
