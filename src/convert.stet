@@ -14,6 +14,12 @@ pub fn to_vertical(text: Str, style: Style) -> Text {
     reading.read_grid(result, style.punctuation) == horizontal.parse(text)
   }
 
+  // Every line that's accepted reads back character for character.
+  claim if succeeds {
+    horizontal.write(reading.read_grid(result, style.punctuation)).bytes
+      == horizontal.with_plain_endings(text.lines())
+  }
+
   blocks = horizontal.parse(text)
   grid = setting.set_grid(blocks, style)
   read_back = reading.read_grid(grid, style.punctuation) catch _ { panic("the grid can't be read") }

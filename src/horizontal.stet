@@ -43,12 +43,19 @@ pub spec fn spells(line: [u8], block: Block) -> Bool {
   }
 }
 
+pub spec fn with_plain_endings(lines: [Str]) -> [u8] {
+  lines.flat_map(line => line.bytes + "\n".bytes)
+}
+
 pub fn parse(text: Str) -> List<Block> {
   // No character is dropped, added or moved.
   claim if succeeds {
     result.size == text.lines().size
       and every at, line in text.lines() { spells(line.bytes, result[at]) }
   }
+
+  // What's accepted is written back exactly, backslashes included.
+  claim if succeeds { write(result).bytes == with_plain_endings(text.lines()) }
 
   claim if succeeds {
     every block in result { block.is_valid() }
