@@ -10,10 +10,11 @@ None.
 4. A two-digit number in one cell stays in one cell.
 5. No column is taller than I asked, and a notice is only refused as too tall if it can't fit.
 6. What can't be converted faithfully is refused, with its place, and nothing is printed.
+7. Every line that `set` accepts reads back character for character, backslashes included. Only line
+   endings and a byte order mark may differ.
 
 ## Other rules that a user would notice
-- Output has LF line endings, a final newline and no byte order mark, whatever the input had. A
-  backslash that wasn't needed, as in `1\2\3`, isn't written back.
+- Output has LF line endings, a final newline and no byte order mark, whatever the input had.
 - In a grid, the column that touches the right of a text column is a guide, and is refused if it has
   a kanji. A guide belongs to exactly the characters beside it. There's no list of names.
 - Only a form feed divides a grid's pages. A blank line can't, since `set` prints blank rows inside

@@ -57,6 +57,14 @@ punctuation table that set it.
 | `［＃改ページ］` on its own line | a page break |
 | `\｜`, `\《`, `\》`, `\\`, `\［＃` | those characters as text |
 
+**Write a price with the full-width ￥,** as in `お守り1￥500`. Japanese Windows types ¥ as a backslash,
+and to keep that you have to double it, as in `お守り1\\500`.
+
+`set` refuses a line with any backslash that `read` wouldn't write back, such as `1\500`, `1\2\3` or
+`\［注］`. **It can't catch a price whose backslash is also a needed divider.** `10\500` is set as the
+cells 10, 5, 0 and 0, with no yen sign and no warning, and `1\50` as 1 and 50. They read back as they
+were typed.
+
 ## Grids
 
 Each cell is as wide as a kanji. It holds one wide character, two digits, or a narrow character and

@@ -63,14 +63,26 @@ pub fn parse(text: Str) -> List<Block> {
 
   var blocks = List<Block>()
   for index, line in text.lines() {
+    invariant blocks.flat_map(block => write_block(block).bytes + "\n".bytes)
+      == with_plain_endings(text.lines()[..index])
+
     if line == page_break_line {
       blocks.push(:page_break)
     } else {
-      blocks.push(:line(parse_pieces(tokenize(line, index + 1), index + 1)))
+      blocks.push(:line(parse_line(line, index + 1)))
     }
   }
 
   blocks
+}
+
+fn parse_line(text: Str, line: Int) -> List<Piece> {
+  pieces = parse_pieces(tokenize(text, line), line)
+
+  // Only a backslash can differ. One that isn't needed may have been meant as ¥.
+  if write_line(pieces) != text { fail stray_backslash(line) }
+
+  pieces
 }
 
 fn tokenize(text: Str, line: Int) -> List<Token> {
@@ -123,7 +135,7 @@ fn first_token(characters: [Str], line: Int) -> (Token, Int) {
       message: "［＃ must be {page_break_line} on a line of its own, or else be written \\［＃",
     }
     ["\\", next, ..] if is_markup(next) or next == "［" => (:glyph(next), 2)
-    ["\\", ..] => fail Problem { line, message: "a backslash must be written \\\\" }
+    ["\\", ..] => fail stray_backslash(line)
     else => {
       character = characters[0]
       if not glyph.fits_a_cell(character) {
@@ -197,18 +209,30 @@ fn misplaced_markup(line: Int) -> Problem {
   }
 }
 
+fn stray_backslash(line: Int) -> Problem {
+  Problem {
+    line,
+    message: `a backslash wouldn't read back. Remove the backslash, or write \\ or ￥`,
+  }
+}
+
 pub fn write(blocks: [Block]) -> Text {
+  claim result.bytes == blocks.flat_map(block => write_block(block).bytes + "\n".bytes)
+
   var text = ""
   for block in blocks {
-    match block {
-      :line(pieces) => text.add(write_line(pieces))
-      :page_break => text.add(page_break_line)
-    }
-
+    text.add(write_block(block))
     text.add("\n")
   }
 
   text
+}
+
+fn write_block(block: Block) -> Text {
+  match block {
+    :line(pieces) => write_line(pieces)
+    :page_break => page_break_line
+  }
 }
 
 pub fn write_line(pieces: [Piece]) -> Text {

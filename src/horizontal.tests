@@ -33,7 +33,7 @@ test "other mistakes are refused" {
   expect parse("｜森《杜》") fails Problem { message: "a guide can't hold a kanji, such as 杜", .. }
   expect parse("春\t秋") fails Problem { message: "U+0009 can't be set in a cell", .. }
   expect parse(each("\\500", "円\\")) fails Problem {
-    message: "a backslash must be written \\\\",
+    message: `a backslash wouldn't read back. Remove the backslash, or write \\ or ￥`,
     ..,
   }
 
@@ -65,17 +65,24 @@ test "every way to put digits in five cells is kept" {
   expect parse(write(line)) == line
 }
 
-// The claims on parsing ignore backslashes, and don't say which digits share a cell.
+// The claims on parsing don't say which digits share a cell, or which backslashes are needed.
 test "every short text of digits and backslashes has the cells that README.md describes" {
-  text = List.filled_by(6, _ => each("1", "2", "\\", "｜", "日")).join("")
-  if model_cells(text) is some(glyphs) {
-    expect parse(text) == plain_line(glyphs.map(one => one[..]))
-  } else {
-    expect parse(text) fails Problem { line: 1, .. }
+  var texts: List<Text> = [""], spelled = Set<List<Text>>()
+  for _ in 0..7 {
+    texts = texts.flat_map(text => ["1", "2", "\\", "｜", "日"].map(next => text + next))
+    for text in texts {
+      // If a shorter text had the same cells, this one has a backslash that isn't needed.
+      if model_cells(text) is some(glyphs) and not spelled.has(glyphs) {
+        spelled.add(glyphs)
+        expect parse(text) == plain_line(glyphs.map(one => one[..]))
+      } else {
+        expect parse(text) fails Problem { line: 1, .. }
+      }
+    }
   }
 }
 
-// Returns none for a text that has to be refused.
+// Returns none for a text that means nothing.
 fn model_cells(text: Str) -> List<Text>? {
   if text == "" { return [] }
   digits = text[..text.bytes.find_where(byte => not byte.is_digit()) else text.size]
