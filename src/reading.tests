@@ -45,6 +45,16 @@ test "a form feed breaks the page, with or without its own line" {
   expect read_text("\u{c}\u{c}\n") == "［＃改ページ］\n［＃改ページ］\n"
 }
 
+test "blanks that are all that follows a form feed don't indent the page" {
+  expect read_text("秋\n祭\n\u{c} \n神\n楽\n\u{c}・ \r\n福\n引\n")
+    == "秋祭\n［＃改ページ］\n神楽\n［＃改ページ］\n福引\n"
+}
+
+test "a page's first row is a blank line below its form feed, or text after it" {
+  expect read_text("秋\n祭\n\u{c} \n\n神\n楽\n\u{c}・・福\n餅・引\n")
+    == "秋祭\n［＃改ページ］\n\u{3000}神楽\n［＃改ページ］\n福引\n\u{3000}餅\n"
+}
+
 test "numbers keep their cells" { expect read_text("1 ・20\n2 ・27") == "20\\27\n1\\2\n" }
 
 test "a mistake is reported with its line and cell" {
