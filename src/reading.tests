@@ -103,3 +103,43 @@ test "the grids that README.md warns of read as it says, before and after they'r
   expect read_text("秋\n祭\n\n神\n楽") == "秋祭\u{3000}神楽\n"
   expect read_text("秋\n祭\n\u{c}\n神\n楽") == "秋祭\n［＃改ページ］\n神楽\n"
 }
+
+fn text_or_refusal(grid: Str) -> Text {
+  read_text(grid) catch problem { "line {problem.line}: {problem.message}" }
+}
+
+// Each way in which a line of a grid may end, whether or not the grid can then be read.
+table LineKind   | text: Str {
+  empty          | ""
+  form_feed      | "\u{c}"
+  form_feeds     | "\u{c}\u{c}"
+  first_row      | "\u{c}秋"
+  indented_first | "\u{c}・・秋"
+  wide           | "秋・祭"
+  guided         | "森も"
+  narrow         | "1"
+  symbol         | "※"
+  visible_space  | "__"
+  mark           | "・・<-"
+  out_of_line    | " 秋"
+}
+
+test "spaces at the ends of a grid's lines never change what's read, or why it's refused" {
+  set_time_limit(120s)
+  first = each(LineKind.all)
+  ending = each("\n", "\r\n")
+  last_ending = each("", ending)
+  for second in LineKind.all {
+    for third in LineKind.all {
+      lines: List<Text> = [first.text, second.text, third.text]
+      wanted = text_or_refusal(lines.join(ending) + last_ending)
+      for at in 0..lines.size {
+        for spaces in [" ", "・", "  ", " ・ "] {
+          var padded = copy lines
+          padded[at].add(spaces)
+          expect text_or_refusal(padded.join(ending) + last_ending) == wanted
+        }
+      }
+    }
+  }
+}
