@@ -12,6 +12,7 @@ None.
 6. What can't be converted faithfully is refused, with its place, and nothing is printed.
 7. Every line that `set` accepts reads back character for character, backslashes included. Only line
    endings and a byte order mark may differ.
+8. Half-width or full-width spaces at the end of any line of a grid never change what is read.
 
 ## Other rules that a user would notice
 - Output has LF line endings, a final newline and no byte order mark, whatever the input had.
@@ -19,6 +20,8 @@ None.
   a kanji. A guide belongs to exactly the characters beside it. There's no list of names.
 - Only a form feed divides a grid's pages. A blank line can't, since `set` prints blank rows inside
   a page.
+- Text that follows a line's form feeds is the new page's first row, with the blanks before it. If
+  only spaces follow them, the first row is the next line, even if that's blank.
 - The forbidden starts are whatever the no-start table lists, built in or supplied. A line that
   begins with one, such as ～ご案内～, is refused. One may stand just below a space.
 - Full-width １０ has two cells, so a column may break between them.

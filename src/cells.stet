@@ -40,6 +40,7 @@ spec fn Cell.spelling(self) -> [u8] {
 pub spec fn spelling_of(cells: [Cell]) -> [u8] { cells.flat_map(cell => cell.spelling()) }
 
 pub spec fn trimmed(row: [u8]) -> [u8] {
+  claim result.is_prefix_of(row)
   decreases row.size
 
   if row.ends_with(" ".bytes) { return trimmed(row[..row.size - 1]) }
@@ -48,6 +49,13 @@ pub spec fn trimmed(row: [u8]) -> [u8] {
   } else {
     row
   }
+}
+
+// Trimming a whole line first makes no difference to how the rest of it is trimmed.
+pub proof fn trimmed_rest(line: [u8], start: Int) {
+  require 0 <= start <= trimmed(line).size
+
+  claim trimmed(trimmed(line)[start..]) == trimmed(line[start..])
 }
 
 // The line of a grid that holds these cells, for claims.

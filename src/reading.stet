@@ -41,7 +41,7 @@ pub fn read_grid(text: Str, punctuation: Punctuation) -> List<Block> {
 
   var blocks = List<Block>(), page = Page(1)
   spec var typed = Typed { lines: [] }
-  for index, whole_row in text.lines() {
+  for index, padded_row in text.lines() {
     invariant page.has_room_for(index + 1) and 1 <= page.top <= index + 1
     invariant typed.lines.size == index
     invariant every at, one in typed.lines { one.is_typed_as(text.lines()[at].bytes) }
@@ -50,6 +50,7 @@ pub fn read_grid(text: Str, punctuation: Punctuation) -> List<Block> {
     invariant has_kept(typed, 0, blocks, page, punctuation)
 
     line = index + 1
+    whole_row = cells.trim_row(padded_row)
     var row = whole_row
 
     // A form feed may have its own line, or be followed by the next page's first row.
@@ -66,6 +67,7 @@ pub fn read_grid(text: Str, punctuation: Punctuation) -> List<Block> {
 
     found = cells.parse_row(row, line)
     page.add_row(line, row_turned_back(found, punctuation))
+    proof cells.trimmed_rest(padded_row.bytes, whole_row.size - row.size)
     spec typed = Typed {
       lines: typed.lines + [TypedLine { page_breaks: whole_row.size - row.size, row: found }],
     }

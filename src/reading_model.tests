@@ -126,8 +126,9 @@ fn Editor.saved(self, pages: [Page]) -> Text {
       var line = typed.replace("・", if @has_narrow_blanks { "  " } else { "\u{3000}" })
       while @trims_lines and (line.ends_with(" ") or line.ends_with("\u{3000}")) { _ = line.pop() }
 
-      // A form feed with nothing after it has its own line, so an empty row can't share one.
-      if number > 0 and at == 0 and (@has_line_for_form_feed or line == "") { file.add("\n") }
+      // A form feed with only blanks after it has its own line, so a blank row can't share one.
+      is_blank = typed.replace("・", "") == ""
+      if number > 0 and at == 0 and (@has_line_for_form_feed or is_blank) { file.add("\n") }
       file.add("{line}\n")
     }
   }
