@@ -101,3 +101,21 @@ test "a backslash that's read back is accepted" with scenarios {
     expect run_command("read", input: columns) == CommandResult { stdout: lines }
   })
 }
+
+test "a word processor's no-start list works as pasted" with scenarios {
+  with_tool(() => {
+    list =
+      "!%),.:;?]}¢°’”‰′\u{2033}℃、。々〉》」』】〕゛゜ゝゞ・ヽヾ！％），．：；？］\u{ff5d}｡｣､･ﾞﾟ￠"
+    write_file("starts", "{list}\n")
+    expect run_command("set --height 2 --no-start starts", input: "秋祭･神楽\n")
+      == CommandResult { stdout: "神・祭・秋\n楽・･\n・・<-・<-\n".replace("・", "\u{3000}") }
+  })
+}
+
+test "loose half-width voicing marks in a no-start list forbid nothing" with scenarios {
+  with_tool(() => {
+    write_file("starts", "ﾞ 。\nﾟﾞ\n")
+    expect run_command("set --height 2 --no-start starts", input: "秋祭ｶﾞ楽。\n")
+      == CommandResult { stdout: "楽・ｶﾞ・秋\n︒・・・祭\n・・<-・<-\n".replace("・", "\u{3000}") }
+  })
+}
