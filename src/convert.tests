@@ -239,3 +239,11 @@ test "whatever looks blank is refused by both commands, unless it's one of the t
     expect to_horizontal("春\n{before}{c}秋\n", style.punctuation) fails Problem { line: 2, .. }
   }
 }
+
+test "notices, grids and punctuation tables refuse a loose half-width voicing mark" {
+  style = style_of(9)
+  loose = each("ﾞ", "ﾟ", "祭ﾞ", "･ﾞﾟ")
+  expect to_vertical("春\n{loose}\n", style) fails Problem { line: 2, .. }
+  expect to_horizontal("春\n{loose}\n", style.punctuation) fails Problem { line: 2, .. }
+  expect Punctuation.parse("ｶﾞ ガ\n{loose} ︒\n") fails Problem { line: 2, .. }
+}

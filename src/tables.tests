@@ -93,6 +93,33 @@ test "a listed character is forbidden, however the table and the notice spell it
   }
 }
 
+test "half-width voicing marks anywhere in a no-start table don't change what it forbids" {
+  punctuation = Punctuation.parse("。 ︒")
+  entries: List<Text> = ["。", "･", "ﾊ", "?", "ゝ\u{3099}", "‼\u{fe0f}", "🇯🇵"]
+  marks = each("ﾞ", "ﾟ", "ﾞﾟ", "ﾟﾞﾞﾟﾟ")
+  separator = each("", " ", "\u{3000}", "\t", "\n", "\r\n")
+  for first in entries {
+    for second in entries {
+      text = "{first}{separator}{second}\n"
+      for count in 0..=text.char_count() {
+        before = text.first_chars(count)
+        no_start = NoStart.parse("{before}{marks}{text[before.size..]}", punctuation)
+        for written in entries + ["ｶ", "ｶﾞ", "ﾋﾟ", "゛", "゜", " ", "\u{3000}"] {
+          expect no_start.forbids(written) == (written == first or written == second)
+        }
+
+        expect no_start.forbids("ﾊﾟ") == no_start.forbids("ﾊ")
+        expect no_start.forbids("ゞ") == no_start.forbids("ゝ\u{3099}")
+      }
+    }
+  }
+}
+
+test "a # after a half-width voicing mark is an entry, and not a comment" {
+  no_start = NoStart.parse("ﾞ#。\n#ﾞ祭\n", Punctuation.parse(""))
+  expect no_start.forbids("#") and no_start.forbids("。") and not no_start.forbids("祭")
+}
+
 test "listing a voiced kana doesn't forbid the unvoiced one" {
   expect not NoStart.parse("ヴ", Punctuation.parse("")).forbids("ウ")
 }
