@@ -38,6 +38,9 @@ None.
   selector or a separate accent after it makes no difference, in the table or in the notice. ヴ as
   one code point is another character than ウ. The table applies to the main text, and not to a
   guide's first character. Listing ー doesn't forbid the text `\｜`, which is printed as ￣.
+- The half-width marks ﾞ and ﾟ are ignored in a no-start table, wherever they stand. The character
+  before them is listed as usual, so ｶﾞ may begin a column unless ｶ is listed. Notices, grids and
+  punctuation tables only take one after a narrow character, whose cell it shares.
 - In a table, a line that begins with `#` is a comment, and a `#` anywhere else is an entry. Its
   lines may end in any way, such as with CR alone. A notice's have to end with LF or CR LF.
 - A digit in the no-start table also forbids the two-digit cells that begin with it.

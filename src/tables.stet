@@ -62,7 +62,9 @@ pub fn NoStart.built_in(punctuation: Punctuation) -> NoStart {
 pub fn NoStart.parse(text: Str, punctuation: Punctuation) -> NoStart {
   var listed = Set<Text>()
   for index, row in rows_of(text) {
-    listed.extend(characters_in(row, index + 1).flat_map(entry => listed_by(entry)))
+    // Word processors list these marks by themselves, but neither can begin a cell.
+    entries = row.replace("ﾞ", "").replace("ﾟ", "")
+    listed.extend(characters_in(entries, index + 1).flat_map(entry => listed_by(entry)))
   }
 
   NoStart { listed, punctuation }
@@ -122,16 +124,17 @@ fn NoStart.lists_down(self, down: Str) -> Bool {
   @listed.has(down) or @listed.has(@punctuation.to_horizontal(down))
 }
 
-// A comment would swallow the entries after any line ending that wasn't known as one.
+// Returns a row for each line, which is empty for a comment.
 fn rows_of(text: Str) -> List<Str> {
-  text.lines().flat_map(line => unicode.split_where(line, ends_line))
+  // A comment would swallow the entries after any line ending that wasn't known as one.
+  lines = text.lines().flat_map(line => unicode.split_where(line, ends_line))
+  lines.map(line => if line.starts_with("#") { "" } else { line })
 }
 
 fn ends_line(c: Char) -> Bool { c is '\n'..='\r' | '\u{85}' | '\u{2028}' | '\u{2029}' }
 
 fn characters_in(row: Str, line: Int) -> List<Text> {
   var characters = List<Text>()
-  if row.starts_with("#") { return characters }
   for word in unicode.words(row) {
     for character in unicode.graphemes(word) {
       if not glyph.fits_a_cell(character) {
