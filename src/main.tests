@@ -119,3 +119,12 @@ test "loose half-width voicing marks in a no-start list forbid nothing" with sce
       == CommandResult { stdout: "楽・ｶﾞ・秋\n︒・・・祭\n・・<-・<-\n".replace("・", "\u{3000}") }
   })
 }
+
+test "a listed ゞ doesn't begin a column when it's decomposed and has a mark" with scenarios {
+  with_tool(() => {
+    write_file("starts", "ゞ\n")
+    last = "ゝ\u{3099}\u{fe00}"
+    expect run_command("set --height 2 --no-start starts", input: "春夏{last}")
+      == CommandResult { stdout: "夏\u{3000}春\n{last}\n\u{3000}\u{3000}<-\n" }
+  })
+}
