@@ -134,6 +134,17 @@ fn characters_where(passes: fn(Str) -> Bool) -> Text {
   found
 }
 
+test "every listed character that decomposes is forbidden, whatever marks follow it" {
+  set_time_limit(120s)
+  punctuation = Punctuation.parse("")
+  for c in characters_where(text => unicode.nfd(text) != text and glyph.fits_a_cell(text)).chars {
+    no_start = NoStart.parse("{c}", punctuation)
+    for marks in ["", "\u{fe00}", "\u{301}", "ﾞ", "\u{3099}\u{309a}\u{301}\u{fe0f}\u{e0100}"] {
+      expect no_start.forbids("{c}{marks}") and no_start.forbids(unicode.nfd("{c}") + marks)
+    }
+  }
+}
+
 test "the built-in punctuation table turns these characters, and no others" {
   set_time_limit(120s)
 
