@@ -6,7 +6,7 @@ None.
 ## Rules that must always hold
 1. A notice that I set vertically reads back with the same text, guides, lines and page breaks.
 2. A name and its guide are never split across columns.
-3. A character that my table forbids never starts a column.
+3. A character that my table lists never starts a column, whatever marks follow it.
 4. A two-digit number in one cell stays in one cell.
 5. No column is taller than I asked, and a notice is only refused as too tall if it can't fit.
 6. What can't be converted faithfully is refused, with its place, and nothing is printed.

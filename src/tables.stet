@@ -78,9 +78,22 @@ fn listed_by(entry: Str) -> List<Text> {
   [entry, entry.first_chars(1), character, unicode.nfd(character)]
 }
 
-// A variation selector or an accent doesn't make a glyph a different character.
+// No character in Unicode decomposes into more code points than this.
+const max_decomposed = 4
+
+// A variation selector or an accent doesn't make a glyph a different character, even if that
+// character is decomposed.
 spec fn is_variant(text: Str, character: Str) -> Bool {
-  text == character or text.first_chars(1) == character
+  text == character or any count in 1..=max_decomposed { text.first_chars(count) == character }
+}
+
+// Returns a glyph whole, and without the marks that may follow its character.
+fn bases_of(text: Str) -> List<Str> {
+  claim every character: Str { result.has(character) == is_variant(text, character) }
+
+  var bases: List<Str> = [text]
+  for count in 1..max_decomposed + 1 { bases.push_unique(text.first_chars(count)) }
+  bases
 }
 
 // True if a glyph of horizontal text is a listed character, or the horizontal form of one.
@@ -108,12 +121,13 @@ pub fn NoStart.forbids(self, text: Str) -> Bool {
       or (@punctuation.to_vertical(text) is some(down) and @forbids_down(down)))
 
   // Most glyphs have just one form.
-  base = text.first_chars(1)
-  if base == text and not @punctuation.verticals.has(text) { return @listed.has(text) }
+  if text.first_chars(1) == text and not @punctuation.verticals.has(text) {
+    return @listed.has(text)
+  }
 
-  if @lists_across(text) or @lists_across(base) { return true }
+  if bases_of(text).any(base => @lists_across(base)) { return true }
   down = @punctuation.to_vertical(text) else return false
-  @lists_down(down) or @lists_down(down.first_chars(1))
+  bases_of(down).any(base => @lists_down(base))
 }
 
 fn NoStart.lists_across(self, across: Str) -> Bool {
