@@ -44,7 +44,8 @@ read, and with 3 if the output can't be written.
 | `--punctuation FILE` | both | The vertical forms, in place of tables/punctuation.txt |
 
 The two files in tables/ are built in, and show how to write your own. Read a grid with the same
-punctuation table that set it.
+punctuation table that set it. A word processor's list works as a no-start table, since the
+half-width marks ﾞ and ﾟ are ignored there.
 
 ## Horizontal text
 
@@ -84,6 +85,8 @@ line of the text, unless it's marked. Only a few things need a mark:
 | `..` | anywhere | a half-width space |
 | `[]` | at the edge of a page | an empty line, which is two blank columns anywhere else |
 | a form feed | on its own line | a page break |
+
+Spaces at the end of a line are ignored, even after a form feed.
 
 ### Check what's read from a hand-typed grid
 
@@ -138,22 +141,26 @@ good notice or grid is refused while it's parsed.
 | Parsing horizontal text drops, adds and moves no character, and nor does writing a line. | `horizontal.parse`, `write_line` | It ignores backslashes, so it doesn't tell markup from the same characters as text. Nor does it say which digits share a cell. |
 | The printed grid holds the whole notice in order, with its lines and page breaks. A word and its guide are whole and side by side in one column, and a two-digit cell stays one cell. | `setting.set_grid` | src/grid.stet defines a grid's bytes. That they line up on a screen depends on the font. |
 | No text or guide is printed below `--height` rows, and there's at most one more row, for `<-`. | `setting.set_grid` | |
-| No printed column of main text begins with a character that the no-start table lists, or with its vertical form, even with a variation selector. | `setting.set_grid`, `NoStart.forbids` | It starts from the tables as they were parsed. It's about the top cell, so such a character may come just below a space there. |
+| No printed column of main text begins with a character that the no-start table lists, or with its vertical form, even with a variation selector or other marks after it. | `setting.set_grid`, `NoStart.forbids` | It starts from the tables as they were parsed. It's about the top cell, so such a character may come just below a space there. |
 | A line that parses is only refused if it begins with a forbidden character, has a part that allows no break and overflows a column, or holds a vertical form that would read back as something else. The refusal names that line. | `setting.set_grid` | It doesn't say that columns are filled as far as they can be. |
 | Reading the cells of a page that was set gives back exactly its lines, words and guides, and turned punctuation turns back. | `Page.read_lines`, `column.read_pieces`, `reading.turned_back` | It starts from cells. That a printed grid divides into the same pages and cells again isn't proved. |
 | Reading any grid, even one typed by hand, drops and adds no character or page break. Once a column's rows are found, its text and its guides each keep their order. | `reading.read_grid`, `column.read_pieces` | It leaves out padding, full-width spaces and marks. For a hand-typed page, it doesn't say where cells divide, which columns are guides, which word a guide belongs to, or how columns make up lines and in what order. |
 | A refusal prints nothing to standard output. A conversion that succeeds is printed whole, or else the exit code is 3. | `main` | It doesn't cover reading the options and the files, or that they reach the right conversion. |
 
 **Checked on every run:** each command reads its own output back, and stops without printing unless
-it finds the same text, guides, number cells, lines and page breaks as it found in its input. So the
-round trip as a whole is checked, and only the parts above are proved. That the check never fails is
-only tested.
+it finds the same text, guides, number cells, lines and page breaks as it found in its input. `set`
+also refuses a line unless it would be written back exactly. It's proved that a notice which passes
+those checks reads back character for character, backslashes included, apart from line endings and a
+byte order mark. So the round trip as a whole is checked, and only the parts above are proved. That
+good input always passes the checks is only tested.
 
 **Only tested:** the rest, which includes all of the table's last column except for fonts.
 - src/setting_model.tests compares whole grids with a separate model's, under three pairs of tables.
 - src/reading_model.tests types grids as people might, and compares what's read with what was meant.
 - Each entry of the two built-in tables is tested, and so is the absence of any other character.
 - Supplied tables are tested with each kind of line ending, and with marks after their entries.
+  No-start tables are tested with ﾞ and ﾟ at every place.
+- That spaces at the end of a line change nothing is tested on grids of three lines.
 - Awkward text is set and read back byte for byte. So is each character of Unicode's planes 0, 1
   and 14, unless both commands refuse it. Each invisible character is tested to be refused, and other
   refusals are tested by examples.
