@@ -13,6 +13,11 @@ None.
 7. Every line that `set` accepts reads back character for character, backslashes included. Only line
    endings and a byte order mark may differ.
 8. Half-width or full-width spaces at the end of any line of a grid never change what is read.
+9. No sheet has more columns than I asked for, and no notice is refused because of its width.
+10. At any width, a notice reads back exactly as I wrote it, with all of my page breaks and none of
+    the added ones.
+11. The width never changes what's in a column, so names, guides, numbers and forbidden starts are
+    as safe on a new sheet as anywhere.
 
 ## Other rules that a user would notice
 - Output has LF line endings, a final newline and no byte order mark, whatever the input had.
@@ -20,7 +25,7 @@ None.
   a kanji. A guide belongs to exactly the characters beside it. There's no list of names.
 - Only a form feed divides a grid's pages. A blank line can't, since `set` prints blank rows inside
   a page.
-- Text that follows a line's form feeds is the new page's first row, with the blanks before it. If
+- Text that follows a line's form feeds is the new sheet's first row, with the blanks before it. If
   only spaces follow them, the first row is the next line, even if that's blank.
 - The forbidden starts are whatever the no-start table lists, built in or supplied. A line that
   begins with one, such as ～ご案内～, is refused. One may stand just below a space.
@@ -28,7 +33,12 @@ None.
 - A column is filled as far as it can be. A forbidden character takes the character or guided word
   before it to the next column, and never hangs below the last row.
 - A number of three or more digits may break between columns.
-- A page is as wide as its text needs. Page breaks are never added, and no line crosses one.
+- Without `--width`, a page is one sheet, as wide as its text needs. No line crosses one of my own
+  page breaks, at any width.
+- With `--width`, every sheet that has a column is padded to that width, even a notice's only one.
+  An empty line that's the last column of a short sheet gets `[]`.
+- A line that goes on into `[]` ends there, and the `[]` gives no empty line of its own, whether it's
+  on the same sheet or the next.
 - Tabs, invisible characters and characters that join their neighbors, such as a stray accent, are
   refused, since they can't have a cell. So is every space but the half-width and the full-width
   one, such as a no-break space. An invisible mark on a visible character is kept with it.
@@ -45,7 +55,7 @@ None.
   lines may end in any way, such as with CR alone. A notice's have to end with LF or CR LF.
 - A digit in the no-start table also forbids the two-digit cells that begin with it.
 - Punctuation that has a variation selector is only turned if the table lists it with that selector.
-- A grid's left and right margins are ignored, and so is one extra blank column between two lines.
+- A sheet's left and right margins are ignored, and so is one extra blank column between two lines.
   Blanks above a column's text are read as spaces.
 - `[]` is refused in a column that has text, and so is `--` without a guide just above it and just
   below it, since either may have been meant as text.
