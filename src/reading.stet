@@ -3,7 +3,7 @@ import ./cells { Cell }
 import ./glyph { Ink }
 import ./grid
 import ./notice { Block }
-import ./strips { Page }
+import ./strips { Sheet }
 import ./tables { Punctuation }
 
 // A line of a grid, which is any form feeds and then a row of cells.
@@ -39,59 +39,59 @@ pub spec fn keeps_all(text: Str, blocks: [Block], punctuation: Punctuation) -> B
 pub fn read_grid(text: Str, punctuation: Punctuation) -> List<Block> {
   claim if succeeds { keeps_all(text, result, punctuation) }
 
-  var blocks = List<Block>(), page = Page(1)
+  var blocks = List<Block>(), sheet = Sheet(1)
   spec var typed = Typed { lines: [] }
   for index, padded_row in text.lines() {
-    invariant page.has_room_for(index + 1) and 1 <= page.top <= index + 1
+    invariant sheet.has_room_for(index + 1) and 1 <= sheet.top <= index + 1
     invariant typed.lines.size == index
     invariant every at, one in typed.lines { one.is_typed_as(text.lines()[at].bytes) }
 
-    // All that's been read is either in the blocks or on the open page.
-    invariant has_kept(typed, 0, blocks, page, punctuation)
+    // All that's been read is either in the blocks or on the open sheet.
+    invariant has_kept(typed, 0, blocks, sheet, punctuation)
 
     line = index + 1
     whole_row = cells.trim_row(padded_row)
     var row = whole_row
 
-    // A form feed may have its own line, or be followed by the next page's first row.
+    // A form feed may have its own line, or be followed by the next sheet's first row.
     while row.strip_prefix(cells.page_break) is some(rest) {
-      invariant page.top <= line or row.is_empty()
+      invariant sheet.top <= line or row.is_empty()
       invariant follows_form_feeds(row.bytes, whole_row.bytes)
-      invariant has_kept(typed, whole_row.size - row.size, blocks, page, punctuation)
+      invariant has_kept(typed, whole_row.size - row.size, blocks, sheet, punctuation)
 
-      blocks.append(page.read_lines())
+      blocks.append(sheet.read_lines())
       blocks.push(:page_break)
-      page = Page(if rest.is_empty() { line + 1 } else { line })
+      sheet = Sheet(if rest.is_empty() { line + 1 } else { line })
       row = rest
     }
 
     found = cells.parse_row(row, line)
-    page.add_row(line, row_turned_back(found, punctuation))
+    sheet.add_row(line, row_turned_back(found, punctuation))
     proof cells.trimmed_rest(padded_row.bytes, whole_row.size - row.size)
     spec typed = Typed {
       lines: typed.lines + [TypedLine { page_breaks: whole_row.size - row.size, row: found }],
     }
   }
 
-  blocks + page.read_lines()
+  blocks + sheet.read_lines()
 }
 
 spec fn follows_form_feeds(row: [u8], line: [u8]) -> Bool {
   line.ends_with(row) and every byte in line[..line.size - row.size] { byte == cells.page_break[0] }
 }
 
-// The blocks and the open page hold what's been typed, and this many more page breaks.
+// The blocks and the open sheet hold what's been typed, and this many more page breaks.
 spec fn has_kept(
   typed: Typed,
   page_breaks: Int,
   blocks: [Block],
-  page: Page,
+  sheet: Sheet,
   punctuation: Punctuation,
 ) -> Bool {
   blocks.count(block => block is :page_break)
       == typed.lines.sum(line => line.page_breaks) + page_breaks
     and every ink: Ink {
-      blocks.sum(block => block.count_of(ink)) + page.count_of(ink)
+      blocks.sum(block => block.count_of(ink)) + sheet.count_of(ink)
         == typed.count_of(ink, punctuation)
     }
 }

@@ -1,4 +1,4 @@
-// Holds the cells of one page as they're read, and finds the page's lines among them.
+// Holds the cells of one sheet as they're read, and finds the sheet's lines among them.
 //
 // A strip is the cells that lie one above another. Going from the left, a strip that has anything
 // in it is main text, and the strip that touches it on the right holds its guides.
@@ -10,19 +10,19 @@ import ./glyph { Ink }
 import ./grid
 import ./notice { Block, Piece }
 
-// `top` is the line number of the page's first row. A strip leaves out any padding at its foot.
-pub type Page { pub readonly top: Int, strips: List<List<Cell>> = [] }
+// `top` is the line number of the sheet's first row. A strip leaves out any padding at its foot.
+pub type Sheet { pub readonly top: Int, strips: List<List<Cell>> = [] }
   claim every strip in @strips { strip.last() is not some(:blank) }
   claim @strips.is_empty() or (@strips is [.., text, guides] and text.size > 0 and guides.size == 0)
 
-pub fn Page.new(top: Int) -> Page { Page { top } }
+pub fn Sheet.new(top: Int) -> Sheet { Sheet { top } }
 
-spec fn Page.cell_at(self, strip: Int, depth: Int) -> Cell {
+spec fn Sheet.cell_at(self, strip: Int, depth: Int) -> Cell {
   if 0 <= strip < @strips.size { @strips[strip].get(depth) else :blank } else { :blank }
 }
 
 // True if these are the cells that `setting` gives the columns, with their punctuation turned back.
-pub spec fn Page.shows(self, columns: [Column]) -> Bool {
+pub spec fn Sheet.shows(self, columns: [Column]) -> Bool {
   grid.has_whole_lines(columns)
     and every one in columns { notice.has_valid_guides(one.pieces) }
     and every strip, held in @strips {
@@ -35,17 +35,17 @@ pub spec fn Page.shows(self, columns: [Column]) -> Bool {
     }
 }
 
-pub spec fn Page.has_room_for(self, line: Int) -> Bool {
+pub spec fn Sheet.has_room_for(self, line: Int) -> Bool {
   every strip in @strips { strip.size <= line - @top }
 }
 
-pub spec fn Page.count_of(self, ink: Ink) -> Int { count_in(@strips, ink) }
+pub spec fn Sheet.count_of(self, ink: Ink) -> Int { count_in(@strips, ink) }
 
 spec fn count_in(strips: [List<Cell>], ink: Ink) -> Int {
   strips.sum(strip => strip.count_of(:glyph(ink)))
 }
 
-pub fn Page.add_row(edit self, line: Int, row: [Cell]) {
+pub fn Sheet.add_row(edit self, line: Int, row: [Cell]) {
   proved require @has_room_for(line), @top <= line or row.is_empty()
 
   claim @has_room_for(line + 1) and @top == old @top
@@ -61,8 +61,8 @@ pub fn Page.add_row(edit self, line: Int, row: [Cell]) {
   }
 }
 
-// True if this page is `before`, apart from having the row's cells at that depth.
-pub spec fn Page.is_after(self, before: Page, row_depth: Int, row: [Cell]) -> Bool {
+// True if this sheet is `before`, apart from having the row's cells at that depth.
+pub spec fn Sheet.is_after(self, before: Sheet, row_depth: Int, row: [Cell]) -> Bool {
   every strip: Size {
     every depth: Size {
       @cell_at(strip, depth)
@@ -75,7 +75,7 @@ pub spec fn Page.is_after(self, before: Page, row_depth: Int, row: [Cell]) -> Bo
   }
 }
 
-fn Page.put(edit self, index: Size, row_depth: Size, cell: Cell) {
+fn Sheet.put(edit self, index: Size, row_depth: Size, cell: Cell) {
   proved require cell is not :blank, index >= @strips.size or @strips[index].size <= row_depth
 
   claim @top == old @top and @strips.size == max(old @strips.size, index + 2)
@@ -94,8 +94,8 @@ fn Page.put(edit self, index: Size, row_depth: Size, cell: Cell) {
   @strips[index].push(cell)
 }
 
-pub fn Page.read_lines(self) -> List<Block> {
-  // Reading a page undoes setting it.
+pub fn Sheet.read_lines(self) -> List<Block> {
+  // Reading a sheet undoes setting it.
   claim every set: List<Column> {
     if @shows(set) { succeeds and notice.content(result) == grid.content(set) }
   }
@@ -104,7 +104,7 @@ pub fn Page.read_lines(self) -> List<Block> {
     every block in result { block is :line(_) }
   }
 
-  // However the page was typed, no glyph is dropped or added.
+  // However the sheet was typed, no glyph is dropped or added.
   claim if succeeds {
     every ink: Ink {
       result.sum(block => block.count_of(ink)) == count_in(@strips, ink)
@@ -132,7 +132,7 @@ pub fn Page.read_lines(self) -> List<Block> {
   lines
 }
 
-fn Page.columns_from_left(self) -> List<Column> {
+fn Sheet.columns_from_left(self) -> List<Column> {
   claim every set: List<Column> {
     if @shows(set) { succeeds and result == set.reversed() }
   }
@@ -186,7 +186,7 @@ fn Page.columns_from_left(self) -> List<Column> {
   columns
 }
 
-fn Page.read_column(self, index: Int) -> Column {
+fn Sheet.read_column(self, index: Int) -> Column {
   require 0 <= index < @strips.size - 1
 
   claim every set: List<Column> {
@@ -223,7 +223,7 @@ fn Page.read_column(self, index: Int) -> Column {
 }
 
 // Returns a strip of text beside the strip of its guides.
-fn Page.rows_at(self, index: Int) -> List<Row> {
+fn Sheet.rows_at(self, index: Int) -> List<Row> {
   require 0 <= index < @strips.size - 1
 
   claim @has_rows(index, result)

@@ -1,49 +1,49 @@
-// Why reading a page's cells undoes setting them, and why reading any page drops nothing.
+// Why reading a sheet's cells undoes setting them, and why reading any sheet drops nothing.
 part of strips
 
 // ## Finding the columns
 
-// An empty line that isn't at the edge of its page leaves nothing but a gap.
+// An empty line that isn't at the edge of its sheet leaves nothing but a gap.
 spec fn is_gap(set: [Column], position: Int) -> Bool {
   0 < position < set.size - 1 and set[position].pieces.is_empty()
 }
 
 // A strip is empty if it's in a gap or past the last column, and otherwise only if it's for guides.
-spec fn Page.has_strip_for(self, set: [Column], index: Int) -> Bool {
+spec fn Sheet.has_strip_for(self, set: [Column], index: Int) -> Bool {
   is_filled = 0 <= index < @strips.size and @strips[index].size > 0
   is_unused = index >= 2 * set.size or is_gap(set, set.size - 1 - index / 2)
   if is_unused { not is_filled } else { is_filled or index % 2 == 1 }
 }
 
-spec fn Page.has_strips_for(self, set: [Column]) -> Bool {
+spec fn Sheet.has_strips_for(self, set: [Column]) -> Bool {
   2 * set.size <= @strips.size <= 2 * set.size + 1
     and every index in 0..@strips.size { @has_strip_for(set, index) }
 }
 
-proof fn strip_for(page: Page, set: [Column], index: Int) {
-  require page.shows(set), index >= 0
+proof fn strip_for(sheet: Sheet, set: [Column], index: Int) {
+  require sheet.shows(set), index >= 0
 
-  claim page.has_strip_for(set, index)
+  claim sheet.has_strip_for(set, index)
 
   position = set.size - 1 - index / 2
   if index < 2 * set.size and not is_gap(set, position) {
     depth = column.drawing(set[position].pieces).find_where(row => row.text is :glyph(_)) else 0
-    same_cell(page, set, index, depth)
+    same_cell(sheet, set, index, depth)
   }
 }
 
-proof fn same_cell(page: Page, set: [Column], strip: Int, depth: Int) {
-  require page.shows(set), strip >= 0, depth >= 0
+proof fn same_cell(sheet: Sheet, set: [Column], strip: Int, depth: Int) {
+  require sheet.shows(set), strip >= 0, depth >= 0
 
-  claim page.cell_at(strip, depth) == grid.cell_at(set, strip, depth)
+  claim sheet.cell_at(strip, depth) == grid.cell_at(set, strip, depth)
 }
 
-proof fn strips_for(page: Page, set: [Column]) {
-  require page.shows(set)
+proof fn strips_for(sheet: Sheet, set: [Column]) {
+  require sheet.shows(set)
 
-  claim page.has_strips_for(set)
+  claim sheet.has_strips_for(set)
 
-  if set.size > 0 { strip_for(page, set, 2 * set.size - 2) }
+  if set.size > 0 { strip_for(sheet, set, 2 * set.size - 2) }
 }
 
 // The strips before `index` hold these columns, and then `gap` strips of empty lines.
@@ -62,7 +62,7 @@ spec fn is_read_up_to(set: [Column], from_left: [Column], index: Int, gap: Int) 
 
 // ## Reading one column
 
-spec fn Page.has_rows(self, index: Int, rows: [Row]) -> Bool {
+spec fn Sheet.has_rows(self, index: Int, rows: [Row]) -> Bool {
   0 <= index < @strips.size - 1
     and rows.size == max(@strips[index].size, @strips[index + 1].size)
     and every depth, row in rows {
@@ -87,8 +87,8 @@ spec fn is_column(body: [Row], continues: Bool, set: [Column], position: Int) ->
     and continues == set[position].continues
 }
 
-proof fn column_at(page: Page, set: [Column], index: Int, rows: [Row], body: [Row]) {
-  require page.shows(set), index % 2 == 0, page.has_rows(index, rows), is_body(body, rows)
+proof fn column_at(sheet: Sheet, set: [Column], index: Int, rows: [Row], body: [Row]) {
+  require sheet.shows(set), index % 2 == 0, sheet.has_rows(index, rows), is_body(body, rows)
 
   claim is_column(
     body,
@@ -102,7 +102,7 @@ proof fn column_at(page: Page, set: [Column], index: Int, rows: [Row], body: [Ro
   prove every depth in 0..=max(rows.size, grid.tallest(set)) {
     (rows.get(depth) else Row {}) == grid.row_at(set, position, depth)
   } by {
-    same_cell(page, set, index + 1, depth)
+    same_cell(sheet, set, index + 1, depth)
   }
 
   prove rows.last() != Row {}
@@ -137,16 +137,16 @@ proof fn count_after_gap(
   prove grown == before + grown[before.size..]
 }
 
-proof fn count_in_body(page: Page, index: Int, rows: [Row], body: [Row], ink: Ink) {
-  require page.has_rows(index, rows), is_body(body, rows)
+proof fn count_in_body(sheet: Sheet, index: Int, rows: [Row], body: [Row], ink: Ink) {
+  require sheet.has_rows(index, rows), is_body(body, rows)
 
-  claim column.count_in(body, ink) == count_in(page.strips[index..index + 2], ink)
+  claim column.count_in(body, ink) == count_in(sheet.strips[index..index + 2], ink)
 
   prove rows == body + rows[body.size..]
   prove column.count_in(rows[body.size..], ink) == 0
 
-  count_in_padded(rows.map(row => row.text), page.strips[index], ink)
-  count_in_padded(rows.map(row => row.guide), page.strips[index + 1], ink)
+  count_in_padded(rows.map(row => row.text), sheet.strips[index], ink)
+  count_in_padded(rows.map(row => row.guide), sheet.strips[index + 1], ink)
 }
 
 proof fn count_in_padded(padded: [Cell], strip: [Cell], ink: Ink) {
