@@ -24,6 +24,9 @@ pub spec fn Cell.glyphs(self) -> [Text] {
 // A form feed, which also starts a new sheet on a printer.
 pub const page_break = "\u{c}"
 
+// On the line above a form feed, this says that the break was added, and isn't the notice's own.
+pub const added_mark = "<<"
+
 const visible_wide_space = "__"
 const visible_narrow_space = ".."
 

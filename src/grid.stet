@@ -75,13 +75,19 @@ pub spec fn row_at(page: [Column], position: Int, depth: Int) -> Row {
 }
 
 // A line only goes on from a column that has text to another that has text.
-pub spec fn has_whole_lines(page: [Column]) -> Bool {
-  every at, one in page {
+pub spec fn joins_only_text(columns: [Column]) -> Bool {
+  every at, one in columns {
     if one.continues {
-      one.pieces.size > 0 and at + 1 < page.size and page[at + 1].pieces.size > 0
+      one.pieces.size > 0 and (at + 1 == columns.size or columns[at + 1].pieces.size > 0)
     }
   }
 }
+
+pub spec fn ends_a_line(columns: [Column]) -> Bool {
+  columns.is_empty() or not columns[columns.size - 1].continues
+}
+
+pub spec fn has_whole_lines(page: [Column]) -> Bool { joins_only_text(page) and ends_a_line(page) }
 
 pub spec fn can_turn(cell: Cell, punctuation: Punctuation) -> Bool {
   if cell is :glyph(across) { punctuation.to_vertical(across) is not none } else { true }

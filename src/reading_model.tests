@@ -47,7 +47,7 @@ data Column { first: Phrase, more: List<Phrase>, gap: Gap }
 
 fn Column.phrases(self) -> List<Phrase> { [@first] + @more }
 
-fn Column.typed_rows(self, is_last: Bool) -> List<Row> {
+fn Column.typed_rows(self, can_go_on: Bool) -> List<Row> {
   var rows = List<Row>()
   for phrase in @phrases() {
     added = phrase.typed_rows()
@@ -58,7 +58,7 @@ fn Column.typed_rows(self, is_last: Bool) -> List<Row> {
     rows.extend(added)
   }
 
-  if @gap.continues and not is_last {
+  if @gap.continues and can_go_on {
     rows.grow_by(@gap.rows_above_mark, Row {})
     rows.push(Row { text: "<-" })
   }
@@ -73,14 +73,40 @@ data Page {
   left_margin: Few,
   right_margin: Few,
   bottom_margin: Few,
+  mark: Mark?,  // The break below the page is typed as an added one, if it may be.
 }
 
-fn Page.meaning(self) -> Text {
+// The spaces around `<<`.
+data Mark { narrow_before: Few, wide_before: Few, narrow_after: Few, wide_after: Few }
+
+fn Mark.typed_line(self) -> Text {
+  before = "・".repeat(@wide_before) + " ".repeat(@narrow_before)
+  "{before}<<{" ".repeat(@narrow_after)}{"・".repeat(@wide_after)}"
+}
+
+fn Page.has_a_column(self) -> Bool {
+  @columns.size > 0 or @begins_with_empty_line or @ends_with_empty_line
+}
+
+fn mark_below(pages: [Page], at: Int) -> Mark? {
+  next = try pages.get(at + 1)
+  if pages[at].has_a_column() and next.has_a_column() { pages[at].mark } else { none }
+}
+
+// A line may go on over an added break that has text on both sides.
+fn can_run_over(pages: [Page], at: Int) -> Bool {
+  mark_below(pages, at) is not none
+    and not pages[at].ends_with_empty_line
+    and not pages[at + 1].begins_with_empty_line
+    and pages[at + 1].columns.size > 0
+}
+
+fn Page.meaning(self, runs_over: Bool) -> Text {
   var text = if @begins_with_empty_line { "\n" } else { "" }
   for at, one in @columns {
     for phrase in one.phrases() { text.add(phrase.text) }
     if at == @columns.size - 1 {
-      text.add("\n")
+      if not (runs_over and one.gap.continues) { text.add("\n") }
     } else if not one.gap.continues {
       text.add("\n".repeat(1 + one.gap.blank_pairs))
     }
@@ -89,8 +115,11 @@ fn Page.meaning(self) -> Text {
   text + if @ends_with_empty_line { "\n" } else { "" }
 }
 
-fn Page.typed_lines(self) -> List<Text> {
-  columns = List.filled_by(@columns.size, at => @columns[at].typed_rows(at == @columns.size - 1))
+fn Page.typed_lines(self, runs_over: Bool) -> List<Text> {
+  columns = List.filled_by(
+    @columns.size,
+    at => @columns[at].typed_rows(runs_over or at < @columns.size - 1),
+  )
   height = columns.map(rows => rows.size).max() else 1
   List.filled_by(height + @bottom_margin, depth => {
     empty_line = if depth == 0 { "[]・" } else { "・・" }
@@ -122,7 +151,9 @@ fn Editor.saved(self, pages: [Page]) -> Text {
   var file = if @is_windows { "\u{feff}" } else { "" }
   for number, page in pages {
     if number > 0 { file.add("\u{c}") }
-    for at, typed in page.typed_lines() {
+    var lines = page.typed_lines(can_run_over(pages, number))
+    if mark_below(pages, number) is some(mark) { lines.push(mark.typed_line()) }
+    for at, typed in lines {
       var line = typed.replace("・", if @has_narrow_blanks { "  " } else { "\u{3000}" })
       while @trims_lines and (line.ends_with(" ") or line.ends_with("\u{3000}")) { _ = line.pop() }
 
@@ -138,8 +169,13 @@ fn Editor.saved(self, pages: [Page]) -> Text {
 }
 
 fn compare(pages: [Page], editor: Editor) {
-  expect convert.to_horizontal(editor.saved(pages), Punctuation.built_in())
-    == pages.map(page => page.meaning()).join("［＃改ページ］\n")
+  var meant = ""
+  for at, page in pages {
+    if at > 0 and mark_below(pages, at - 1) is none { meant.add("［＃改ページ］\n") }
+    meant.add(page.meaning(can_run_over(pages, at)))
+  }
+
+  expect convert.to_horizontal(editor.saved(pages), Punctuation.built_in()) == meant
 }
 
 test "a typed page is read as it was meant" (page: Page, editor: Editor) { compare([page], editor) }

@@ -1,4 +1,4 @@
-// Holds the cells of one sheet as they're read, and finds the sheet's lines among them.
+// Holds the cells of one sheet as they're read, and finds the sheet's columns among them.
 //
 // A strip is the cells that lie one above another. Going from the left, a strip that has anything
 // in it is main text, and the strip that touches it on the right holds its guides.
@@ -8,7 +8,7 @@ import ./cells { Cell }
 import ./column { Column, Row }
 import ./glyph { Ink }
 import ./grid
-import ./notice { Block, Piece }
+import ./notice
 
 // `top` is the line number of the sheet's first row. A strip leaves out any padding at its foot.
 pub type Sheet { pub readonly top: Int, strips: List<List<Cell>> = [] }
@@ -23,7 +23,7 @@ spec fn Sheet.cell_at(self, strip: Int, depth: Int) -> Cell {
 
 // True if these are the cells that `setting` gives the columns, with their punctuation turned back.
 pub spec fn Sheet.shows(self, columns: [Column]) -> Bool {
-  grid.has_whole_lines(columns)
+  grid.joins_only_text(columns)
     and every one in columns { notice.has_valid_guides(one.pieces) }
     and every strip, held in @strips {
       every depth, cell in held { cell == grid.cell_at(columns, strip, depth) }
@@ -34,6 +34,8 @@ pub spec fn Sheet.shows(self, columns: [Column]) -> Bool {
       }
     }
 }
+
+pub spec fn Sheet.is_blank(self) -> Bool { @strips.is_empty() }
 
 pub spec fn Sheet.has_room_for(self, line: Int) -> Bool {
   every strip in @strips { strip.size <= line - @top }
@@ -94,50 +96,15 @@ fn Sheet.put(edit self, index: Size, row_depth: Size, cell: Cell) {
   @strips[index].push(cell)
 }
 
-pub fn Sheet.read_lines(self) -> List<Block> {
-  // Reading a sheet undoes setting it.
+// `may_go_on` is true before an added break, where the leftmost column may have `<-`.
+pub fn Sheet.columns_from_left(self, may_go_on: Bool) -> List<Column> {
   claim every set: List<Column> {
-    if @shows(set) { succeeds and notice.content(result) == grid.content(set) }
-  }
-
-  claim if succeeds {
-    every block in result { block is :line(_) }
-  }
-
-  // However the sheet was typed, no glyph is dropped or added.
-  claim if succeeds {
-    every ink: Ink {
-      result.sum(block => block.count_of(ink)) == count_in(@strips, ink)
+    if @shows(set) and (may_go_on or grid.ends_a_line(set)) {
+      succeeds and result == set.reversed()
     }
   }
 
-  var lines = List<Block>(), pieces = List<Piece>(), columns = @columns_from_left()
-  columns.reverse()
-  prove every set: List<Column> {
-    if @shows(set) { columns == set }
-  }
-
-  for at, one in columns {
-    invariant notice.content(lines) + notice.items_of(pieces) == grid.content(columns[..at])
-    invariant pieces.is_empty() or (at > 0 and columns[at - 1].continues)
-    invariant every ink: Ink {
-      lines.sum(block => block.count_of(ink)) + notice.count_in(pieces, ink)
-        == count_in_columns(columns[..at], ink)
-    }
-
-    pieces.extend(one.pieces)
-    if not one.continues { lines.push(:line(replace(edit pieces, []))) }
-  }
-
-  lines
-}
-
-fn Sheet.columns_from_left(self) -> List<Column> {
-  claim every set: List<Column> {
-    if @shows(set) { succeeds and result == set.reversed() }
-  }
-
-  claim if succeeds { result.is_empty() or not result[0].continues }
+  claim if succeeds { may_go_on or result.is_empty() or not result[0].continues }
   claim if succeeds {
     every ink: Ink { count_in_columns(result, ink) == count_in(@strips, ink) }
   }
@@ -164,7 +131,7 @@ fn Sheet.columns_from_left(self) -> List<Column> {
     }
 
     one = @read_column(index)
-    if columns.is_empty() and one.continues {
+    if columns.is_empty() and one.continues and not may_go_on {
       fail cells.problem_at(@top + @strips[index].size - 1, index, "<- has no column to its left")
     }
 

@@ -114,7 +114,7 @@ proof fn column_at(sheet: Sheet, set: [Column], index: Int, rows: [Row], body: [
 
 // ## Dropping nothing
 
-spec fn count_in_columns(columns: [Column], ink: Ink) -> Int {
+pub spec fn count_in_columns(columns: [Column], ink: Ink) -> Int {
   columns.sum(one => notice.count_in(one.pieces, ink))
 }
 

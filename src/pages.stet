@@ -1,0 +1,98 @@
+// Joins a page's sheets as they're read, and finds its lines. A page only ends at one of the
+// notice's own breaks, so a line may run over the breaks that were added between its sheets.
+import ./column { Column }
+import ./glyph { Ink }
+import ./grid
+import ./notice { Block, Piece, Problem }
+import ./strips { Sheet }
+
+pub data Page {
+  earlier: List<Column> = [],  // The columns of the sheets that are finished.
+  mark_line: Int? = none,      // The line of the `<<` that ended the last of those.
+  sheet: Sheet,                // The sheet whose rows are being read.
+} where earlier.is_empty() or mark_line is not none
+
+pub fn Page.new(top: Int) -> Page { Page { sheet: Sheet(top) } }
+
+pub spec fn Page.count_of(self, ink: Ink) -> Int {
+  strips.count_in_columns(@earlier, ink) + @sheet.count_of(ink)
+}
+
+// Ends the open sheet at an added break, and opens one whose first row is on line `top`.
+pub fn Page.next_sheet(edit self, mark_line: Int, top: Int) {
+  claim every set: List<Column> {
+    if (old @sheet).shows(set) and set.size > 0 { succeeds and @earlier == old @earlier + set }
+  }
+
+  claim if succeeds { @sheet.top == top and @sheet.is_blank() }
+  claim if succeeds {
+    every ink: Ink { @count_of(ink) == (old self).count_of(ink) }
+  }
+
+  columns = @open_columns(may_go_on: true)
+  if columns.is_empty() {
+    fail Problem { line: mark_line, message: "the sheet before << has no column" }
+  }
+
+  @mark_line = mark_line
+  @earlier.append(columns)
+  @sheet = Sheet(top)
+}
+
+pub fn Page.read_lines(self) -> List<Block> {
+  // Reading a page undoes setting it.
+  claim every set: List<Column> {
+    if @sheet.shows(set) and grid.ends_a_line(set) and (set.size > 0 or @mark_line is none) {
+      succeeds and notice.content(result) == grid.content(@earlier + set)
+    }
+  }
+
+  claim if succeeds {
+    every block in result { block is :line(_) }
+  }
+
+  // However the page was typed, no glyph is dropped or added.
+  claim if succeeds {
+    every ink: Ink { result.sum(block => block.count_of(ink)) == @count_of(ink) }
+  }
+
+  var lines = List<Block>(), pieces = List<Piece>(), columns = copy @earlier
+  columns.append(@open_columns(may_go_on: false))
+  for at, one in columns {
+    invariant notice.content(lines) + notice.items_of(pieces) == grid.content(columns[..at])
+    invariant pieces.is_empty() or (at > 0 and columns[at - 1].continues)
+    invariant every ink: Ink {
+      lines.sum(block => block.count_of(ink)) + notice.count_in(pieces, ink)
+        == strips.count_in_columns(columns[..at], ink)
+    }
+
+    pieces.extend(one.pieces)
+    if not one.continues { lines.push(:line(replace(edit pieces, []))) }
+  }
+
+  lines
+}
+
+fn Page.open_columns(self, may_go_on: Bool) -> List<Column> {
+  claim every set: List<Column> {
+    if @sheet.shows(set)
+        and (may_go_on or grid.ends_a_line(set))
+        and (set.size > 0 or @mark_line is none) {
+      succeeds and result == set
+    }
+  }
+
+  claim if succeeds { may_go_on or grid.ends_a_line(result) }
+  claim if succeeds { result.size > 0 or @mark_line is none }
+  claim if succeeds {
+    every ink: Ink { strips.count_in_columns(result, ink) == @sheet.count_of(ink) }
+  }
+
+  var columns = @sheet.columns_from_left(may_go_on)
+  if columns.is_empty() and @mark_line is some(line) {
+    fail Problem { line, message: "the sheet after << has no column" }
+  }
+
+  columns.reverse()
+  columns
+}
