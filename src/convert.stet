@@ -3,11 +3,12 @@
 import ./horizontal
 import ./reading
 import ./setting { Style }
+import ./sheets { Width }
 import ./tables { Punctuation }
 
-pub fn to_vertical(text: Str, style: Style) -> Text {
+pub fn to_vertical(text: Str, style: Style, width: Width? = none) -> Text {
   claim if succeeds {
-    setting.is_setting(result.bytes, horizontal.parse(text), style)
+    setting.is_setting(result.bytes, horizontal.parse(text), style, width)
   }
 
   claim if succeeds {
@@ -21,7 +22,7 @@ pub fn to_vertical(text: Str, style: Style) -> Text {
   }
 
   blocks = horizontal.parse(text)
-  grid = setting.set_grid(blocks, style)
+  grid = setting.set_grid(blocks, style, width)
   read_back = reading.read_grid(grid, style.punctuation) catch _ { panic("the grid can't be read") }
   if read_back != blocks { panic("the grid reads back as a different notice") }
 

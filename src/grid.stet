@@ -3,6 +3,7 @@
 import ./cells { Cell }
 import ./column { Column, Row }
 import ./notice { Item }
+import ./sheets { Width }
 import ./tables { NoStart, Punctuation }
 
 // A page is a list of columns, from the right. Each of the earlier pages ends with a page break.
@@ -16,19 +17,51 @@ pub spec fn Grid.content(self) -> [Item] {
 
 pub spec fn content(page: [Column]) -> [Item] { page.flat_map(one => one.content()) }
 
-pub spec fn Grid.text(self, punctuation: Punctuation) -> [u8] {
-  @earlier.flat_map(page => page_text(page, punctuation) + "\u{c}\n".bytes)
-    + page_text(@last, punctuation)
+pub spec fn Grid.text(self, width: Width?, punctuation: Punctuation) -> [u8] {
+  @earlier.flat_map(page => page_text(page, width, punctuation) + "\u{c}\n".bytes)
+    + page_text(@last, width, punctuation)
 }
 
-pub spec fn page_text(page: [Column], punctuation: Punctuation) -> [u8] {
-  range_list(0, row_count(page))
-    .flat_map(depth => cells.line_for(row_cells(page, depth, punctuation)))
+// A sheet's columns, from the right, and how many columns' room it has. The rest is its margin.
+pub spec data Sheet { columns: List<Column>, width: Int }
+
+pub spec fn first_sheet(page: [Column], width: Width?) -> Sheet {
+  size = sheets.size_of_first(page.map(one => one.continues), width)
+  Sheet { columns: page[..size], width: width else size }
+}
+
+pub spec fn sheets_of(page: [Column], width: Width?) -> [Sheet] {
+  decreases page.size
+
+  // The sheets hold the page's own columns, in order, and none is empty or too wide.
+  claim result.flat_map(sheet => sheet.columns) == page
+  claim every sheet in result {
+    1 <= sheet.columns.size <= sheet.width and sheet.width == (width else page.size)
+  }
+
+  if page.is_empty() { return [] }
+  first = first_sheet(page, width)
+  [first] + sheets_of(page[first.columns.size..], width)
+}
+
+pub spec fn page_text(page: [Column], width: Width?, punctuation: Punctuation) -> [u8] {
+  with_added_breaks(sheets_of(page, width), punctuation)
+}
+
+pub spec fn with_added_breaks(page: [Sheet], punctuation: Punctuation) -> [u8] {
+  first = page.first() else return []
+  if page.size == 1 { return sheet_text(first, punctuation) }
+  sheet_text(first, punctuation) + "<<\n\u{c}\n".bytes + with_added_breaks(page[1..], punctuation)
+}
+
+pub spec fn sheet_text(sheet: Sheet, punctuation: Punctuation) -> [u8] {
+  range_list(0, row_count(sheet.columns))
+    .flat_map(depth => cells.line_for(row_cells(sheet, depth, punctuation)))
 }
 
 // The cells that are printed in a row, from the left. Main text is at the even positions.
-pub spec fn row_cells(page: [Column], depth: Int, punctuation: Punctuation) -> [Cell] {
-  range_list(0, 2 * page.size).map(strip => turned(cell_at(page, strip, depth), punctuation))
+pub spec fn row_cells(sheet: Sheet, depth: Int, punctuation: Punctuation) -> [Cell] {
+  range_list(0, 2 * sheet.width).map(strip => turned(cell_at(sheet, strip, depth), punctuation))
 }
 
 pub spec fn turned(cell: Cell, punctuation: Punctuation) -> Cell {
@@ -39,34 +72,34 @@ pub spec fn turned(cell: Cell, punctuation: Punctuation) -> Cell {
   }
 }
 
-pub spec fn tallest(page: [Column]) -> Int {
-  claim every one in page { column.drawing(one.pieces).size <= result }
-  claim if page.is_empty() {
+pub spec fn tallest(columns: [Column]) -> Int {
+  claim every one in columns { column.drawing(one.pieces).size <= result }
+  claim if columns.is_empty() {
     result == 0
   } else {
-    any one in page { column.drawing(one.pieces).size == result }
+    any one in columns { column.drawing(one.pieces).size == result }
   }
 
-  last = page.last() else return 0
-  max(tallest(page[..page.size - 1]), column.drawing(last.pieces).size)
+  last = columns.last() else return 0
+  max(tallest(columns[..columns.size - 1]), column.drawing(last.pieces).size)
 }
 
-pub spec fn row_count(page: [Column]) -> Int {
-  if page.is_empty() { return 0 }
-  max(tallest(page), 1) + (if any one in page { one.continues } { 1 } else { 0 })
+pub spec fn row_count(columns: [Column]) -> Int {
+  if columns.is_empty() { return 0 }
+  max(tallest(columns), 1) + (if any one in columns { one.continues } { 1 } else { 0 })
 }
 
 // A cell before its punctuation is turned. Strips count from the left, and depths from the top.
-pub spec fn cell_at(page: [Column], strip: Int, depth: Int) -> Cell {
-  row = row_at(page, page.size - 1 - strip / 2, depth)
+pub spec fn cell_at(sheet: Sheet, strip: Int, depth: Int) -> Cell {
+  row = row_at(sheet.columns, sheet.width - 1 - strip / 2, depth)
   if strip % 2 == 0 { row.text } else { row.guide }
 }
 
-pub spec fn row_at(page: [Column], position: Int, depth: Int) -> Row {
-  one = page.get(position) else return Row {}
+pub spec fn row_at(columns: [Column], position: Int, depth: Int) -> Row {
+  one = columns.get(position) else return Row {}
   if column.drawing(one.pieces).get(depth) is some(row) { return row }
-  if one.continues and depth == tallest(page) { return Row { text: :mark(:continues) } }
-  is_at_edge = position == 0 or position == page.size - 1
+  if one.continues and depth == tallest(columns) { return Row { text: :mark(:continues) } }
+  is_at_edge = position == 0 or position == columns.size - 1
   if one.pieces.is_empty() and is_at_edge and depth == 0 {
     Row { text: :mark(:empty_line) }
   } else {
@@ -103,14 +136,14 @@ pub spec fn turns_back(page: [Column], punctuation: Punctuation) -> Bool {
 }
 
 // No text or guide is printed below `height` rows. There's at most one more row, for `<-`.
-pub spec fn keeps_height(page: [Column], height: Int, punctuation: Punctuation) -> Bool {
-  row_count(page) <= height + 1
-    and every cell in row_cells(page, height, punctuation) { cell is :blank | :mark(:continues) }
+pub spec fn keeps_height(sheet: Sheet, height: Int, punctuation: Punctuation) -> Bool {
+  row_count(sheet.columns) <= height + 1
+    and every cell in row_cells(sheet, height, punctuation) { cell is :blank | :mark(:continues) }
 }
 
 // No main text in the top row is forbidden, in the form in which it's printed.
-pub spec fn starts_well(page: [Column], no_start: NoStart, punctuation: Punctuation) -> Bool {
-  every strip, cell in row_cells(page, 0, punctuation) {
+pub spec fn starts_well(sheet: Sheet, no_start: NoStart, punctuation: Punctuation) -> Bool {
+  every strip, cell in row_cells(sheet, 0, punctuation) {
     if strip % 2 == 0 and cell is :glyph(down) { not no_start.forbids_down(down) }
   }
 }

@@ -5,6 +5,7 @@ import system
 import ./convert
 import ./notice { Problem }
 import ./setting { Style }
+import ./sheets { Width }
 import ./tables { NoStart, Punctuation }
 
 // Converts Japanese notices between vertical columns and editable horizontal text.
@@ -19,6 +20,7 @@ type Command =
 
 data SetOptions {
   height: Height = 20,  // the most cells in a column
+  width: Width?,        // the most columns on a sheet
   no_start: cli.File?,  // the characters that can't begin a column, in place of the built-in ones
 }
 
@@ -64,7 +66,7 @@ fn converted(options: Options) -> Text {
     :set(file, set_options) => {
       no_start = load_no_start(set_options.no_start, punctuation)
       style = Style { height: set_options.height, punctuation, no_start }
-      parse_input(file?.file(), text => convert.to_vertical(text, style))
+      parse_input(file?.file(), text => convert.to_vertical(text, style, set_options.width))
     }
     :read(file) => parse_input(file?.file(), grid => convert.to_horizontal(grid, punctuation))
   }

@@ -31,6 +31,39 @@ test "a column has 20 cells unless --height says otherwise" with scenarios {
   })
 }
 
+test "--width fits a notice onto sheets, which are read with no option" with scenarios {
+  with_tool(() => {
+    sheets = "秋\n<-\n<<\n\u{c}\n祭\n"
+    expect run_command("set --height 1 --width 1", input: "秋祭\n")
+      == CommandResult { stdout: sheets }
+    expect run_command("read", input: sheets) == CommandResult { stdout: "秋祭\n" }
+    expect run_command("set --width 200", input: "秋").stdout == "\u{3000}".repeat(398) + "秋\n"
+  })
+}
+
+test "a page has no limit on its columns without --width" with scenarios {
+  with_tool(() => {
+    expect run_command("set", input: "秋\n".repeat(201)).stdout == "秋\u{3000}".repeat(200) + "秋\n"
+  })
+}
+
+test "a width that isn't a whole number from 1 to 200 exits with 2" with scenarios {
+  with_tool(() => {
+    width = each("0", "201", "-1", "2.5", "1e1", "３", "wide", "99999999999999999999", "")
+    ran = run_command("set --width {width}", input: "秋祭\n")
+    expect ran.exit_code == 2 and ran.stdout == "" and ran.stderr.contains("--width")
+  })
+}
+
+test "a misplaced << exits with 1, names its line, and prints nothing" with scenarios {
+  with_tool(() => {
+    expect run_command("read", input: "秋\n祭\n<<\n\n\u{c}\n神\n楽\n")
+      == refused("standard input: line 3: the line after << has to begin with a form feed")
+    expect run_command("read", input: "秋\n<<\n\u{c}\n\u{c}\n祭\n")
+      == refused("standard input: line 2: the sheet after << has no column")
+  })
+}
+
 test "supplied tables replace the built-in ones" with scenarios {
   with_tool(() => {
     write_file("forms", "→ ↓\n")

@@ -20,8 +20,10 @@ pub spec fn Page.count_of(self, ink: Ink) -> Int {
 
 // Ends the open sheet at an added break, and opens one whose first row is on line `top`.
 pub fn Page.next_sheet(edit self, mark_line: Int, top: Int) {
-  claim every set: List<Column> {
-    if (old @sheet).shows(set) and set.size > 0 { succeeds and @earlier == old @earlier + set }
+  claim every set: grid.Sheet {
+    if (old @sheet).shows(set) and set.columns.size > 0 {
+      succeeds and @earlier == old @earlier + set.columns
+    }
   }
 
   claim if succeeds { @sheet.top == top and @sheet.is_blank() }
@@ -41,9 +43,11 @@ pub fn Page.next_sheet(edit self, mark_line: Int, top: Int) {
 
 pub fn Page.read_lines(self) -> List<Block> {
   // Reading a page undoes setting it.
-  claim every set: List<Column> {
-    if @sheet.shows(set) and grid.ends_a_line(set) and (set.size > 0 or @mark_line is none) {
-      succeeds and notice.content(result) == grid.content(@earlier + set)
+  claim every set: grid.Sheet {
+    if @sheet.shows(set)
+        and grid.ends_a_line(set.columns)
+        and (set.columns.size > 0 or @mark_line is none) {
+      succeeds and notice.content(result) == grid.content(@earlier + set.columns)
     }
   }
 
@@ -74,11 +78,11 @@ pub fn Page.read_lines(self) -> List<Block> {
 }
 
 fn Page.open_columns(self, may_go_on: Bool) -> List<Column> {
-  claim every set: List<Column> {
+  claim every set: grid.Sheet {
     if @sheet.shows(set)
-        and (may_go_on or grid.ends_a_line(set))
-        and (set.size > 0 or @mark_line is none) {
-      succeeds and result == set
+        and (may_go_on or grid.ends_a_line(set.columns))
+        and (set.columns.size > 0 or @mark_line is none) {
+      succeeds and result == set.columns
     }
   }
 

@@ -3,12 +3,14 @@ part proofs/setting
 
 import ./cells { Cell }
 import ./column { Column, Row }
-import ./grid { Grid }
+import ./grid { Grid, Sheet }
 import ./horizontal
 import ./layout { ForbiddenStart, TooTall }
 import ./notice { Block, Item, Piece, Problem }
+import ./sheets { Width }
 import ./tables { NoStart, Punctuation }
 
+// All that decides what's in a column. The width is kept apart, since it must never do so.
 pub data Style { height: Int, punctuation: Punctuation, no_start: NoStart }
   where height >= 1 and no_start.punctuation == punctuation
 
@@ -16,19 +18,21 @@ pub data Style { height: Int, punctuation: Punctuation, no_start: NoStart }
 data Drawn { rows: List<Row>, continues: Bool, source: ProofOnly<Column> }
 
 // True if the text is a grid that holds exactly these blocks, and whose pages keep the rules.
-pub spec fn is_setting(text: [u8], blocks: [Block], style: Style) -> Bool {
+pub spec fn is_setting(text: [u8], blocks: [Block], style: Style, width: Width?) -> Bool {
   any plan: Grid {
-    text == plan.text(style.punctuation)
+    text == plan.text(width, style.punctuation)
       and plan.content() == notice.content(blocks)
-      and every page in plan.pages() { keeps_rules(page, style) }
+      and every page in plan.pages() { keeps_rules(page, style, width) }
   }
 }
 
-spec fn keeps_rules(page: [Column], style: Style) -> Bool {
+spec fn keeps_rules(page: [Column], style: Style, width: Width?) -> Bool {
   grid.has_whole_lines(page)
     and grid.turns_back(page, style.punctuation)
-    and grid.keeps_height(page, style.height, style.punctuation)
-    and grid.starts_well(page, style.no_start, style.punctuation)
+    and every sheet in grid.sheets_of(page, width) {
+      grid.keeps_height(sheet, style.height, style.punctuation)
+        and grid.starts_well(sheet, style.no_start, style.punctuation)
+    }
 }
 
 // The only reasons to refuse a line.
@@ -46,8 +50,8 @@ spec fn turns_back(piece: Piece, punctuation: Punctuation) -> Bool {
   }
 }
 
-pub fn set_grid(blocks: [Block], style: Style) -> Text {
-  claim if succeeds { is_setting(result.bytes, blocks, style) }
+pub fn set_grid(blocks: [Block], style: Style, width: Width?) -> Text {
+  claim if succeeds { is_setting(result.bytes, blocks, style, width) }
   claim if fails problem {
     blocks.get(problem.line - 1) is some(:line(pieces)) and cannot_be_set(pieces, style)
   }
@@ -56,7 +60,7 @@ pub fn set_grid(blocks: [Block], style: Style) -> Text {
   spec var earlier: List<List<Column>> = []
   for index, block in blocks {
     invariant is_set(page, style)
-    invariant are_pages(earlier, text.bytes, style)
+    invariant are_pages(earlier, text.bytes, style, width)
     invariant Grid { earlier, last: sources(page) }.content() == notice.content(blocks[..index])
 
     match block {
@@ -66,15 +70,17 @@ pub fn set_grid(blocks: [Block], style: Style) -> Text {
         page.append(columns)
       }
       :page_break => {
+        proof page_keeps_rules(page, style, width)
         spec earlier = earlier + [sources(page)]
-        text.add(print_page(replace(edit page, []), proof_only(style)))
+        text.add(print_page(replace(edit page, []), width, proof_only(style)))
         text.add("{cells.page_break}\n")
       }
     }
   }
 
-  proof last_page(Grid { earlier, last: sources(page) }, text.bytes, blocks, style)
-  text + print_page(page, proof_only(style))
+  proof page_keeps_rules(page, style, width)
+  proof last_page(Grid { earlier, last: sources(page) }, text.bytes, blocks, style, width)
+  text + print_page(page, width, proof_only(style))
 }
 
 fn set_line(pieces: [Piece], line: Int, style: Style) -> List<Drawn> {
@@ -155,7 +161,7 @@ fn turned(cell: Cell, line: Int, punctuation: Punctuation) -> Cell {
   :glyph(down)
 }
 
-// One row of a page as it's printed, from the left. It only has padding before other cells.
+// One row of a sheet as it's printed, from the left. It only has padding before other cells.
 type PrintedRow {
   text: Text = "",
   cell_count: Int = 0,
@@ -184,28 +190,50 @@ fn PrintedRow.line(self) -> Text {
   "{cells.trim_row(@text)}\n"
 }
 
-fn print_page(page: [Drawn], style: ProofOnly<Style>) -> Text {
+fn print_page(page: [Drawn], width: Width?, style: ProofOnly<Style>) -> Text {
   proved require is_set(page, style)
 
-  claim result.bytes == grid.page_text(sources(page), style.punctuation)
+  claim result.bytes == grid.page_text(sources(page), width, style.punctuation)
 
-  tallest = page.map(one => one.rows.size).max() else return ""
-  footer_size = if page.any(one => one.continues) { 1 } else { 0 }
+  continues = page.map(one => one.continues)
+  var text = "", start = 0
+  while start < page.size {
+    // The text so far, and that of the columns that remain, make up the page's.
+    invariant 0 <= start <= page.size
+    invariant text.bytes + grid.page_text(sources(page)[start..], width, style.punctuation)
+      == grid.page_text(sources(page), width, style.punctuation)
+
+    size = sheets.next_size(continues[start..], width)
+    text.add(print_sheet(page[start..start + size], width else size, style))
+    start += size
+    if start < page.size { text.add("{cells.added_mark}\n{cells.page_break}\n") }
+  }
+
+  text
+}
+
+fn print_sheet(columns: [Drawn], width: Int, style: ProofOnly<Style>) -> Text {
+  proved require are_drawn(columns, style), columns.size <= width
+
+  claim result.bytes == grid.sheet_text(sheet_of(columns, width), style.punctuation)
+
+  tallest = columns.map(one => one.rows.size).max() else return ""
+  footer_size = if columns.any(one => one.continues) { 1 } else { 0 }
   var printed = List.filled(max(tallest, 1) + footer_size, PrintedRow {})
-  prove tallest == grid.tallest(sources(page))
-  prove printed.size == grid.row_count(sources(page))
-  for position, one in reverse page {
-    invariant has_columns(printed, page.size - position, sources(page), style.punctuation)
+  prove tallest == grid.tallest(sources(columns))
+  prove printed.size == grid.row_count(sources(columns))
+  for position, one in reverse columns {
+    invariant has_columns(printed, width - position, sheet_of(columns, width), style.punctuation)
 
-    // Without a mark, an empty column at the edge of the page would be taken for a margin.
-    is_at_edge = position == 0 or position == page.size - 1
+    // Without a mark, an empty column at the edge of the sheet would be taken for a margin.
+    is_at_edge = position == 0 or position == columns.size - 1
     spec before = printed
-    put_column(edit printed, 2 * (page.size - 1 - position), one, tallest, is_at_edge)
-    proof one_more_column(before, printed, page, position, style)
+    put_column(edit printed, 2 * (width - 1 - position), one, tallest, is_at_edge)
+    proof one_more_column(before, printed, columns, width, position, style)
   }
 
   lines = printed.map(row => row.line())
-  proof all_rows(lines, printed, sources(page), style.punctuation)
+  proof all_rows(lines, printed, sheet_of(columns, width), style.punctuation)
   lines.join("")
 }
 

@@ -1,8 +1,8 @@
 // Shows each blank cell as ・, so that it can be seen here.
-fn set_text(text: Str, height: Int) -> Text {
+fn set_text(text: Str, height: Int, width: Width? = none) -> Text {
   punctuation = Punctuation.built_in()
   no_start = NoStart.built_in(punctuation)
-  set_grid(horizontal.parse(text), Style { height, punctuation, no_start })
+  set_grid(horizontal.parse(text), Style { height, punctuation, no_start }, width)
     .replace("\u{3000}", "・")
 }
 
@@ -69,4 +69,54 @@ test "a soft hyphen is refused, and doesn't let a stop show at the top of a colu
     line: 1,
     message: "U+00AD can't be set in a cell",
   }
+}
+
+test "a line of two or three columns moves whole to the next sheet" {
+  expect set_text("例大祭\n次第\n10時｜神楽《かぐら》奉納\n直会\n", 5, width: 3) == """
+    ・・次・例
+    ・・第・大
+    ・・・・祭
+    <<
+    \u{c}
+    直・奉・10
+    会・納・時
+    ・・・・神か
+    ・・・・楽ぐ
+    ・・・・・ら
+    ・・・・<-
+
+    """
+  expect set_text("春\n夏秋冬", 1, width: 3) == "・・・・春\n<<\n\u{c}\n冬・秋・夏\n・・<-・<-\n"
+}
+
+test "a longer line starts where there's room" {
+  expect set_text("案内\n秋の祭を行います。宮司｜山田《やまだ》\n", 4, width: 3) == """
+    行・秋・案
+    い・の・内
+    ま・祭
+    ・・を
+    <-・<-
+    <<
+    \u{c}
+    ・・山やす
+    ・・田ま︒
+    ・・・だ宮
+    ・・・・司
+    ・・・・<-
+
+    """
+  expect set_text("祭\n春夏秋冬", 1, width: 4)
+    == "秋・夏・春・祭\n<-・<-・<-\n<<\n\u{c}\n・・・・・・冬\n"
+}
+
+test "a short line that no sheet can hold starts where there's room" {
+  expect set_text("祭\n神輿渡御式\n", 2, width: 2)
+    == "神・祭\n輿\n<-\n<<\n\u{c}\n式・渡\n・・御\n・・<-\n"
+}
+
+test "my own breaks and empty pages are kept, and an empty line at a sheet's edge is marked" {
+  expect set_text("秋\n祭\n［＃改ページ］\n［＃改ページ］\n神\n\n\n楽\n舞\n", 3, width: 2)
+    == "祭・秋\n\u{c}\n\u{c}\n[]・神\n<<\n\u{c}\n楽・[]\n<<\n\u{c}\n・・舞\n"
+  expect set_text("秋\n\n", 3, width: 3) == "・・[]・秋\n"
+  expect set_text("", 3, width: 3) == ""
 }

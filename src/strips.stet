@@ -21,16 +21,19 @@ spec fn Sheet.cell_at(self, strip: Int, depth: Int) -> Cell {
   if 0 <= strip < @strips.size { @strips[strip].get(depth) else :blank } else { :blank }
 }
 
-// True if these are the cells that `setting` gives the columns, with their punctuation turned back.
-pub spec fn Sheet.shows(self, columns: [Column]) -> Bool {
-  grid.joins_only_text(columns)
-    and every one in columns { notice.has_valid_guides(one.pieces) }
+// True if these are the cells that `setting` gives that sheet, with their punctuation turned back.
+// An empty page has no margin.
+pub spec fn Sheet.shows(self, set: grid.Sheet) -> Bool {
+  set.columns.size <= set.width
+    and (set.columns.size > 0 or set.width == 0)
+    and grid.joins_only_text(set.columns)
+    and every one in set.columns { notice.has_valid_guides(one.pieces) }
     and every strip, held in @strips {
-      every depth, cell in held { cell == grid.cell_at(columns, strip, depth) }
+      every depth, cell in held { cell == grid.cell_at(set, strip, depth) }
     }
-    and every strip in 0..2 * columns.size {
-      every depth in 0..grid.row_count(columns) {
-        @cell_at(strip, depth) == grid.cell_at(columns, strip, depth)
+    and every strip in 0..2 * set.width {
+      every depth in 0..grid.row_count(set.columns) {
+        @cell_at(strip, depth) == grid.cell_at(set, strip, depth)
       }
     }
 }
@@ -98,9 +101,9 @@ fn Sheet.put(edit self, index: Size, row_depth: Size, cell: Cell) {
 
 // `may_go_on` is true before an added break, where the leftmost column may have `<-`.
 pub fn Sheet.columns_from_left(self, may_go_on: Bool) -> List<Column> {
-  claim every set: List<Column> {
-    if @shows(set) and (may_go_on or grid.ends_a_line(set)) {
-      succeeds and result == set.reversed()
+  claim every set: grid.Sheet {
+    if @shows(set) and (may_go_on or grid.ends_a_line(set.columns)) {
+      succeeds and result == set.columns.reversed()
     }
   }
 
@@ -110,7 +113,7 @@ pub fn Sheet.columns_from_left(self, may_go_on: Bool) -> List<Column> {
   }
 
   var columns = List<Column>(), index = 0, gap = 0
-  prove every set: List<Column> {
+  prove every set: grid.Sheet {
     if @shows(set) { @has_strips_for(set) }
   } by {
     strips_for(self, set)
@@ -118,9 +121,9 @@ pub fn Sheet.columns_from_left(self, may_go_on: Bool) -> List<Column> {
 
   while index < @strips.size {
     invariant 0 <= gap <= index <= @strips.size
-    invariant columns.is_empty() or not columns[0].continues
+    invariant may_go_on or columns.is_empty() or not columns[0].continues
 
-    invariant every set: List<Column> {
+    invariant every set: grid.Sheet {
       if @shows(set) { is_read_up_to(set, columns, index, gap) }
     }
 
@@ -156,8 +159,10 @@ pub fn Sheet.columns_from_left(self, may_go_on: Bool) -> List<Column> {
 fn Sheet.read_column(self, index: Int) -> Column {
   require 0 <= index < @strips.size - 1
 
-  claim every set: List<Column> {
-    if @shows(set) and index % 2 == 0 { succeeds and set.get(set.size - 1 - index / 2) == result }
+  claim every set: grid.Sheet {
+    if @shows(set) and index % 2 == 0 {
+      succeeds and set.columns.get(set.width - 1 - index / 2) == result
+    }
   }
 
   claim if succeeds {
@@ -169,8 +174,8 @@ fn Sheet.read_column(self, index: Int) -> Column {
   rows = @rows_at(index)
   body = without_foot(rows)
   continues = ends_with_mark(rows, :continues)
-  prove every set: List<Column> {
-    if @shows(set) and index % 2 == 0 { is_column(body, continues, set, set.size - 1 - index / 2) }
+  prove every set: grid.Sheet {
+    if @shows(set) and index % 2 == 0 { is_column(body, continues, set, set.width - 1 - index / 2) }
   } by {
     column_at(self, set, index, rows, body)
   }

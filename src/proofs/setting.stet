@@ -20,8 +20,12 @@ spec fn is_turned(across: Row, down: Row, punctuation: Punctuation) -> Bool {
     and grid.can_turn(across.guide, punctuation)
 }
 
+spec fn are_drawn(columns: [Drawn], style: Style) -> Bool {
+  grid.joins_only_text(sources(columns)) and every one in columns { one.is_right(style) }
+}
+
 spec fn is_set(page: [Drawn], style: Style) -> Bool {
-  grid.has_whole_lines(sources(page)) and every one in page { one.is_right(style) }
+  are_drawn(page, style) and grid.ends_a_line(sources(page))
 }
 
 // ## Lines and pages
@@ -61,32 +65,53 @@ proof fn one_more_line(page: [Drawn], line: [Drawn], style: Style) {
     == grid.content(sources(page)) + grid.content(sources(line))
 }
 
-spec fn are_pages(pages: [List<Column>], text: [u8], style: Style) -> Bool {
-  text == Grid { earlier: pages, last: [] }.text(style.punctuation)
-    and every page in pages { keeps_rules(page, style) }
+spec fn are_pages(pages: [List<Column>], text: [u8], style: Style, width: Width?) -> Bool {
+  text == Grid { earlier: pages, last: [] }.text(width, style.punctuation)
+    and every page in pages { keeps_rules(page, style, width) }
 }
 
-proof fn page_keeps_rules(page: [Drawn], style: Style) {
-  about is_set(page, style)
+proof fn page_keeps_rules(page: [Drawn], style: Style, width: Width?) {
+  require is_set(page, style)
 
-  claim if is_set(page, style) { keeps_rules(sources(page), style) }
+  claim keeps_rules(sources(page), style, width)
 
-  if is_set(page, style) {
-    prove grid.turns_back(sources(page), style.punctuation)
-    prove grid.starts_well(sources(page), style.no_start, style.punctuation)
+  prove grid.turns_back(sources(page), style.punctuation)
+
+  sheets_keep_rules(page, style, width)
+}
+
+proof fn sheets_keep_rules(page: [Drawn], style: Style, width: Width?) {
+  require every one in page { one.is_right(style) }
+  decreases page.size
+
+  claim every sheet in grid.sheets_of(sources(page), width) {
+    grid.keeps_height(sheet, style.height, style.punctuation)
+      and grid.starts_well(sheet, style.no_start, style.punctuation)
+  }
+
+  if page.size > 0 {
+    first = grid.first_sheet(sources(page), width)
+    prove grid.keeps_height(first, style.height, style.punctuation)
+    prove grid.starts_well(first, style.no_start, style.punctuation)
+    prove sources(page[first.columns.size..]) == sources(page)[first.columns.size..]
+    sheets_keep_rules(page[first.columns.size..], style, width)
   }
 }
 
-proof fn last_page(plan: Grid, text: [u8], blocks: [Block], style: Style) {
-  require are_pages(plan.earlier, text, style), keeps_rules(plan.last, style)
+proof fn last_page(plan: Grid, text: [u8], blocks: [Block], style: Style, width: Width?) {
+  require are_pages(plan.earlier, text, style, width), keeps_rules(plan.last, style, width)
   require plan.content() == notice.content(blocks)
 
-  claim is_setting(text + grid.page_text(plan.last, style.punctuation), blocks, style)
+  claim is_setting(text + grid.page_text(plan.last, width, style.punctuation), blocks, style, width)
 
-  prove every page in plan.pages() { keeps_rules(page, style) }
+  prove every page in plan.pages() { keeps_rules(page, style, width) }
 }
 
-// ## Printing a page
+// ## Printing a sheet
+
+spec fn sheet_of(columns: [Drawn], width: Int) -> Sheet {
+  Sheet { columns: sources(columns), width }
+}
 
 spec fn blanks(count: Int) -> [Cell] {
   decreases count
@@ -115,16 +140,16 @@ spec fn PrintedRow.extends(self, before: PrintedRow, left: Int, added: Row) -> B
     and every strip in 0..left { @cell(strip) == before.cell(strip) }
 }
 
-// The rows hold this many of the page's columns, from the left.
+// The rows hold this many of the sheet's columns, from the left, counting those of its margin.
 spec fn has_columns(
   printed: [PrintedRow],
   count: Int,
-  page: [Column],
+  sheet: Sheet,
   punctuation: Punctuation,
 ) -> Bool {
   every depth, row in printed {
     row.cell_count <= 2 * count and every strip in 0..2 * count {
-      row.cell(strip) == grid.turned(grid.cell_at(page, strip, depth), punctuation)
+      row.cell(strip) == grid.turned(grid.cell_at(sheet, strip, depth), punctuation)
     }
   }
 }
@@ -132,34 +157,37 @@ spec fn has_columns(
 proof fn one_more_column(
   before: [PrintedRow],
   after: [PrintedRow],
-  page: [Drawn],
+  columns: [Drawn],
+  width: Int,
   position: Int,
   style: Style,
 ) {
-  require is_set(page, style), 0 <= position < page.size, before.size == after.size
-  require has_columns(before, page.size - 1 - position, sources(page), style.punctuation)
+  require are_drawn(columns, style),
+    0 <= position < columns.size <= width,
+    before.size == after.size
+  require has_columns(before, width - 1 - position, sheet_of(columns, width), style.punctuation)
   require every depth, row in after {
     row.extends(
       before[depth],
-      2 * (page.size - 1 - position),
-      page[position].row_at(
+      2 * (width - 1 - position),
+      columns[position].row_at(
         depth,
-        grid.tallest(sources(page)),
-        position == 0 or position == page.size - 1,
+        grid.tallest(sources(columns)),
+        position == 0 or position == columns.size - 1,
       ),
     )
   }
 
-  claim has_columns(after, page.size - position, sources(page), style.punctuation)
+  claim has_columns(after, width - position, sheet_of(columns, width), style.punctuation)
 
-  prove page[position].is_right(style)
+  prove columns[position].is_right(style)
   prove every depth in 0..after.size {
     is_turned(
-      grid.row_at(sources(page), position, depth),
-      page[position].row_at(
+      grid.row_at(sources(columns), position, depth),
+      columns[position].row_at(
         depth,
-        grid.tallest(sources(page)),
-        position == 0 or position == page.size - 1,
+        grid.tallest(sources(columns)),
+        position == 0 or position == columns.size - 1,
       ),
       style.punctuation,
     )
@@ -175,25 +203,25 @@ proof fn blanks_are_trimmed(short: [Cell], long: [Cell]) {
   if long.size > short.size { blanks_are_trimmed(short, long[..long.size - 1]) }
 }
 
-proof fn all_rows(lines: [Text], printed: [PrintedRow], page: [Column], punctuation: Punctuation) {
-  require lines.size == printed.size, printed.size == grid.row_count(page)
-  require has_columns(printed, page.size, page, punctuation)
+proof fn all_rows(lines: [Text], printed: [PrintedRow], sheet: Sheet, punctuation: Punctuation) {
+  require lines.size == printed.size, printed.size == grid.row_count(sheet.columns)
+  require has_columns(printed, sheet.width, sheet, punctuation)
   require every at, line in lines { line.bytes == cells.line_for(printed[at].held) }
 
-  claim lines.join("") == grid.page_text(page, punctuation)
+  claim lines.join("") == grid.sheet_text(sheet, punctuation)
 
   prove every depth, line in lines {
-    line.bytes == cells.line_for(grid.row_cells(page, depth, punctuation))
+    line.bytes == cells.line_for(grid.row_cells(sheet, depth, punctuation))
   } by {
-    blanks_are_trimmed(printed[depth].held, grid.row_cells(page, depth, punctuation))
+    blanks_are_trimmed(printed[depth].held, grid.row_cells(sheet, depth, punctuation))
   }
 
   join_is_flat_map(lines)
   flat_map_same(
     lines,
     line => line.bytes,
-    range_list(0, grid.row_count(page)),
-    depth => cells.line_for(grid.row_cells(page, depth, punctuation)),
+    range_list(0, grid.row_count(sheet.columns)),
+    depth => cells.line_for(grid.row_cells(sheet, depth, punctuation)),
   )
 }
 

@@ -4,58 +4,60 @@ part of strips
 // ## Finding the columns
 
 // An empty line that isn't at the edge of its sheet leaves nothing but a gap.
-spec fn is_gap(set: [Column], position: Int) -> Bool {
-  0 < position < set.size - 1 and set[position].pieces.is_empty()
+spec fn is_gap(set: grid.Sheet, position: Int) -> Bool {
+  0 < position < set.columns.size - 1 and set.columns[position].pieces.is_empty()
 }
 
-// A strip is empty if it's in a gap or past the last column, and otherwise only if it's for guides.
-spec fn Sheet.has_strip_for(self, set: [Column], index: Int) -> Bool {
+// A strip is empty if it's in a gap or a margin, and otherwise only if it's for guides.
+spec fn Sheet.has_strip_for(self, set: grid.Sheet, index: Int) -> Bool {
   is_filled = 0 <= index < @strips.size and @strips[index].size > 0
-  is_unused = index >= 2 * set.size or is_gap(set, set.size - 1 - index / 2)
+  position = set.width - 1 - index / 2
+  is_unused = position < 0 or position >= set.columns.size or is_gap(set, position)
   if is_unused { not is_filled } else { is_filled or index % 2 == 1 }
 }
 
-spec fn Sheet.has_strips_for(self, set: [Column]) -> Bool {
-  2 * set.size <= @strips.size <= 2 * set.size + 1
+spec fn Sheet.has_strips_for(self, set: grid.Sheet) -> Bool {
+  2 * set.width <= @strips.size <= 2 * set.width + 1
     and every index in 0..@strips.size { @has_strip_for(set, index) }
 }
 
-proof fn strip_for(sheet: Sheet, set: [Column], index: Int) {
+proof fn strip_for(sheet: Sheet, set: grid.Sheet, index: Int) {
   require sheet.shows(set), index >= 0
 
   claim sheet.has_strip_for(set, index)
 
-  position = set.size - 1 - index / 2
-  if index < 2 * set.size and not is_gap(set, position) {
-    depth = column.drawing(set[position].pieces).find_where(row => row.text is :glyph(_)) else 0
+  position = set.width - 1 - index / 2
+  if 0 <= position < set.columns.size and not is_gap(set, position) {
+    depth =
+      column.drawing(set.columns[position].pieces).find_where(row => row.text is :glyph(_)) else 0
     same_cell(sheet, set, index, depth)
   }
 }
 
-proof fn same_cell(sheet: Sheet, set: [Column], strip: Int, depth: Int) {
+proof fn same_cell(sheet: Sheet, set: grid.Sheet, strip: Int, depth: Int) {
   require sheet.shows(set), strip >= 0, depth >= 0
 
   claim sheet.cell_at(strip, depth) == grid.cell_at(set, strip, depth)
 }
 
-proof fn strips_for(sheet: Sheet, set: [Column]) {
+proof fn strips_for(sheet: Sheet, set: grid.Sheet) {
   require sheet.shows(set)
 
   claim sheet.has_strips_for(set)
 
-  if set.size > 0 { strip_for(sheet, set, 2 * set.size - 2) }
+  if set.columns.size > 0 { strip_for(sheet, set, 2 * set.width - 2) }
 }
 
-// The strips before `index` hold these columns, and then `gap` strips of empty lines.
-spec fn is_read_up_to(set: [Column], from_left: [Column], index: Int, gap: Int) -> Bool {
+// The strips before `index` hold the margin, these columns, and then `gap` strips of empty lines.
+spec fn is_read_up_to(set: grid.Sheet, from_left: [Column], index: Int, gap: Int) -> Bool {
+  margin = 2 * (set.width - set.columns.size)
+  if from_left.is_empty() { return index <= margin }
   0 <= gap
-    and index == 2 * from_left.size + gap
-    and from_left.size <= set.size
-    and every at, one in from_left { one == set[set.size - 1 - at] }
-    and (gap == 0
-      or from_left.size == set.size
-      or (from_left.size > 0 and index <= 2 * set.size - 2))
-    and every position in max(set.size - (index + 1) / 2, 0)..set.size - from_left.size {
+    and index == margin + 2 * from_left.size + gap
+    and from_left.size <= set.columns.size
+    and every at, one in from_left { one == set.columns[set.columns.size - 1 - at] }
+    and (gap == 0 or from_left.size == set.columns.size or index <= 2 * set.width - 2)
+    and every position in max(set.width - (index + 1) / 2, 0)..set.columns.size - from_left.size {
       is_gap(set, position)
     }
 }
@@ -81,34 +83,35 @@ spec fn is_body(body: [Row], rows: [Row]) -> Bool {
     and every at in body.size..above.size { above[at] == Row {} }
 }
 
-spec fn is_column(body: [Row], continues: Bool, set: [Column], position: Int) -> Bool {
-  0 <= position < set.size
-    and body == column.drawing(set[position].pieces)
-    and continues == set[position].continues
+spec fn is_column(body: [Row], continues: Bool, set: grid.Sheet, position: Int) -> Bool {
+  0 <= position < set.columns.size
+    and body == column.drawing(set.columns[position].pieces)
+    and continues == set.columns[position].continues
 }
 
-proof fn column_at(sheet: Sheet, set: [Column], index: Int, rows: [Row], body: [Row]) {
+proof fn column_at(sheet: Sheet, set: grid.Sheet, index: Int, rows: [Row], body: [Row]) {
   require sheet.shows(set), index % 2 == 0, sheet.has_rows(index, rows), is_body(body, rows)
 
   claim is_column(
     body,
     rows.last() == Row { text: :mark(:continues) },
     set,
-    set.size - 1 - index / 2,
+    set.width - 1 - index / 2,
   )
 
-  position = set.size - 1 - index / 2
-  drawn = column.drawing(set[position].pieces)
-  prove every depth in 0..=max(rows.size, grid.tallest(set)) {
-    (rows.get(depth) else Row {}) == grid.row_at(set, position, depth)
+  position = set.width - 1 - index / 2
+  drawn = column.drawing(set.columns[position].pieces)
+  prove every depth in 0..=max(rows.size, grid.tallest(set.columns)) {
+    (rows.get(depth) else Row {}) == grid.row_at(set.columns, position, depth)
   } by {
     same_cell(sheet, set, index + 1, depth)
   }
 
   prove rows.last() != Row {}
   prove drawn.is_prefix_of(rows)
-  if set[position].continues {
-    prove grid.row_at(set, position, grid.tallest(set)) == Row { text: :mark(:continues) }
+  if set.columns[position].continues {
+    prove grid.row_at(set.columns, position, grid.tallest(set.columns))
+      == Row { text: :mark(:continues) }
   }
 }
 
