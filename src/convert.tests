@@ -19,6 +19,7 @@ const awkward: List<Text> = [
   "1",
   "23",
   "<-",
+  "<<",
   "--",
   "||",
   "__",
@@ -53,6 +54,18 @@ test "every three awkward texts in a row read back" {
     for second in awkward {
       text = awkward.map(third => "{first}{second}{third}\n").join("")
       expect to_horizontal(to_vertical(text, style), style.punctuation) == text
+    }
+  }
+}
+
+test "every two awkward texts read back, wherever a sheet ends among them" {
+  set_time_limit(120s)
+  style = style_of(4)
+  width = each(1..=4)
+  for above in 0..=4 * width {
+    for first in awkward {
+      text = awkward.map(second => "{"祭".repeat(above)}{first}{second}\n").join("［＃改ページ］\n")
+      expect to_horizontal(to_vertical(text, style, width), style.punctuation) == text
     }
   }
 }
@@ -129,6 +142,8 @@ const scraps: List<Text> = [
   "--",
   "||",
   "[]",
+  "<<",
+  "\n<<\n\u{c}",
   "__",
   "..",
   "※",

@@ -1,6 +1,7 @@
 // Compares whole grids with those of a slow model, which shares no code with the program.
 import ./convert
 import ./setting { Style }
+import ./sheets { Width }
 import ./tables { NoStart, Punctuation }
 
 // What the model knows of each word: how it's written, and the cells that it takes in a column
@@ -94,7 +95,24 @@ fn model_line(units: [Unit], height: Int) -> List<Column>? {
   columns
 }
 
-fn model_page(from_right: [Column]) -> Text {
+// Deals out the columns one at a time.
+fn model_page(lines: [List<Column>], width: Width?) -> Text {
+  most = width else return model_sheet(lines.flat_map(line => line), 0)
+  var filled = List<List<Column>>(), sheet = List<Column>()
+  for line in lines {
+    moves = line.size is 2 | 3 and line.size > most - sheet.size and line.size <= most
+    if moves { filled.push(replace(edit sheet, [])) }
+    for one in line {
+      if sheet.size == most { filled.push(replace(edit sheet, [])) }
+      sheet.push(one)
+    }
+  }
+
+  filled.push(sheet)
+  filled.map(columns => model_sheet(columns, most - columns.size)).join("<<\n\u{c}\n")
+}
+
+fn model_sheet(from_right: [Column], missing: Int) -> Text {
   if from_right.is_empty() { return "" }
   var columns = from_right.reversed()
   for edge in [0, columns.size - 1] {
@@ -109,6 +127,7 @@ fn model_page(from_right: [Column]) -> Text {
   footer = columns.map(one => if one.continues { "<-・" } else { "・・" }).join("")
   if footer.contains("<-") { rows.push(footer) }
   for edit row in rows {
+    row.insert(0, "・・".repeat(missing))
     while row.ends_with("・") or row.ends_with(" ") { _ = row.pop() }
   }
 
@@ -118,12 +137,13 @@ fn model_page(from_right: [Column]) -> Text {
 type Line = words(List<Word>) | empty | page_break
 type Lines = List<Line> where it.size <= 16
 type SmallHeight = Int where 1 <= it <= 12
+type SmallWidth = Int where 1 <= it <= 8
 
 // A line that the model can't set has to be refused. It's then left out, so that one such line
 // doesn't keep the rest from being compared.
-fn compare(lines: [Line], height: Int, tables: Tables) {
+fn compare(lines: [Line], height: Int, tables: Tables, width: Width? = none) {
   style = tables.style(height)
-  var text = "", pages: List<List<Column>> = [[]]
+  var text = "", pages: List<List<List<Column>>> = [[]]
   for line in lines {
     if line is :page_break {
       text.add("［＃改ページ］\n")
@@ -135,19 +155,19 @@ fn compare(lines: [Line], height: Int, tables: Tables) {
     longer = "{text}{words.map(word => word.text).join("")}\n"
     if model_line(words.flat_map(word => tables.units_of(word)), height) is some(columns) {
       text = longer
-      pages[pages.size - 1].extend(columns)
+      pages[pages.size - 1].push(columns)
     } else {
-      expect refused_line(longer, style) == longer.lines().size
+      expect refused_line(longer, style, width) == longer.lines().size
     }
   }
 
-  grid = pages.map(page => model_page(page)).join("\u{c}\n")
-  expect convert.to_vertical(text, style) == grid
+  grid = pages.map(page => model_page(page, width)).join("\u{c}\n")
+  expect convert.to_vertical(text, style, width) == grid
   expect convert.to_horizontal(grid, style.punctuation) == text
 }
 
-fn refused_line(text: Str, style: Style) -> Int? {
-  _ = convert.to_vertical(text, style) catch problem { return problem.line }
+fn refused_line(text: Str, style: Style, width: Width?) -> Int? {
+  _ = convert.to_vertical(text, style, width) catch problem { return problem.line }
   none
 }
 
@@ -166,6 +186,27 @@ test "every three words are set as the model sets them, in short columns" {
   for first in Word.all {
     for second in Word.all {
       compare(Word.all.map(third => Line.words([first, second, third])), height, tables)
+    }
+  }
+}
+
+test "sheets are filled as the model fills them" (
+  lines: Lines,
+  height: SmallHeight,
+  width: SmallWidth,
+) {
+  for tables in Tables.all { compare(lines, height, tables, width) }
+}
+
+test "every four short lines or page breaks are put on sheets as the model puts them" {
+  set_time_limit(120s)
+  width = each(1..=6)
+  kinds = List.filled_by(6, size => Line.words(List.filled(size, Word.kanji))) + [Line.page_break]
+  for first in kinds {
+    for second in kinds {
+      for third in kinds {
+        for fourth in kinds { compare([first, second, third, fourth], 1, :empty, width) }
+      }
     }
   }
 }

@@ -2,9 +2,9 @@
 # Runs the built program, $PROGRAM, in an empty folder: through a pipe, and on large notices.
 set -eu
 
-# Sets a file with the given height, and checks that it reads back the same.
+# Sets a file with the given height and any width, and checks that it reads back the same.
 round_trip() {
-  "$PROGRAM" set --height "$2" "$1" > grid
+  "$PROGRAM" set --height "$2" ${3:+--width "$3"} "$1" > grid
   "$PROGRAM" read grid > back
   cmp "$1" back
 }
@@ -37,12 +37,15 @@ page='　10月15日、｜神楽《かぐら》を奉納します。
 ［＃改ページ］'
 yes "$page" | head -n 60000 > pages
 round_trip pages 10
+round_trip pages 10 3
 
 # One line of 2 MB, as many short columns and as a single tall one.
 { repeat '宮司｜山田《やまだ》様、10時。' 50000; echo; } > line
 round_trip line 5
+round_trip line 5 1
 round_trip line 1000000
 
 # A tall column at the left of very many short ones must not cost their product.
 { yes '春' | head -n 100000; repeat '秋' 100000; echo; } > ragged
 round_trip ragged 100000
+round_trip ragged 1000 200
