@@ -44,6 +44,7 @@ pub spec fn spelling_of(cells: [Cell]) -> [u8] { cells.flat_map(cell => cell.spe
 
 pub spec fn trimmed(row: [u8]) -> [u8] {
   claim result.is_prefix_of(row)
+  claim if row.first() == page_break[0] { result.size > 0 }
   decreases row.size
 
   if row.ends_with(" ".bytes) { return trimmed(row[..row.size - 1]) }

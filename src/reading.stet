@@ -82,6 +82,7 @@ pub fn read_grid(text: Str, punctuation: Punctuation) -> List<Block> {
     while row.strip_prefix(cells.page_break) is some(rest) {
       invariant page.sheet.top <= line or row.is_empty()
       invariant follows_form_feeds(row.bytes, whole_row.bytes)
+      invariant open_mark is none or row.starts_with(cells.page_break)
       invariant has_kept(typed, whole_row.size - row.size, open_mark, blocks, page, punctuation)
 
       top = if rest.is_empty() { line + 1 } else { line }
@@ -111,7 +112,9 @@ pub fn read_grid(text: Str, punctuation: Punctuation) -> List<Block> {
 // No row of cells holds `<<`, so one that has it is either the mark or a mistake. The row has to
 // be trimmed.
 fn is_added_mark(row: Str, line: Int) -> Bool {
-  claim if succeeds and result { is_lone_mark(row.bytes) }
+  claim if succeeds and result {
+    is_lone_mark(row.bytes) and not row.starts_with(cells.page_break)
+  }
 
   if row.strip_suffix(cells.added_mark) is some(before) and cells.trim_row(before).is_empty() {
     return true

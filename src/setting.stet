@@ -204,6 +204,7 @@ fn print_page(page: [Drawn], width: Width?, style: ProofOnly<Style>) -> Text {
       == grid.page_text(sources(page), width, style.punctuation)
 
     size = sheets.next_size(continues[start..], width)
+    proof one_more_sheet(sources(page), continues, start, width, style.punctuation)
     text.add(print_sheet(page[start..start + size], width else size, style))
     start += size
     if start < page.size { text.add("{cells.added_mark}\n{cells.page_break}\n") }

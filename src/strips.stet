@@ -157,7 +157,7 @@ pub fn Sheet.columns_from_left(self, may_go_on: Bool) -> List<Column> {
 }
 
 fn Sheet.read_column(self, index: Int) -> Column {
-  require 0 <= index < @strips.size - 1
+  require 0 <= index < @strips.size - 1, @strips[index].size > 0
 
   claim every set: grid.Sheet {
     if @shows(set) and index % 2 == 0 {

@@ -98,6 +98,30 @@ proof fn sheets_keep_rules(page: [Drawn], style: Style, width: Width?) {
   }
 }
 
+proof fn one_more_sheet(
+  page: [Column],
+  continues: [Bool],
+  start: Int,
+  width: Width?,
+  punctuation: Punctuation,
+) {
+  require 0 <= start < page.size, continues == page.map(one => one.continues)
+
+  spec size = sheets.size_of_first(continues[start..], width)
+  claim grid.page_text(page[start..], width, punctuation)
+    == grid.sheet_text(
+      Sheet { columns: page[start..start + size], width: width else size },
+      punctuation,
+    )
+      + (if start + size < page.size { "<<\n\u{c}\n".bytes } else { [] })
+      + grid.page_text(page[start + size..], width, punctuation)
+
+  prove page[start..].map(one => one.continues) == continues[start..]
+  prove page[start..][size..] == page[start + size..]
+  prove page[start..][..size] == page[start..start + size]
+  prove grid.sheets_of(page[start..], width)[1..] == grid.sheets_of(page[start + size..], width)
+}
+
 proof fn last_page(plan: Grid, text: [u8], blocks: [Block], style: Style, width: Width?) {
   require are_pages(plan.earlier, text, style, width), keeps_rules(plan.last, style, width)
   require plan.content() == notice.content(blocks)

@@ -91,6 +91,7 @@ spec fn is_column(body: [Row], continues: Bool, set: grid.Sheet, position: Int) 
 
 proof fn column_at(sheet: Sheet, set: grid.Sheet, index: Int, rows: [Row], body: [Row]) {
   require sheet.shows(set), index % 2 == 0, sheet.has_rows(index, rows), is_body(body, rows)
+  require sheet.strips[index].size > 0
 
   claim is_column(
     body,
@@ -100,6 +101,7 @@ proof fn column_at(sheet: Sheet, set: grid.Sheet, index: Int, rows: [Row], body:
   )
 
   position = set.width - 1 - index / 2
+  strip_for(sheet, set, index)
   drawn = column.drawing(set.columns[position].pieces)
   prove every depth in 0..=max(rows.size, grid.tallest(set.columns)) {
     (rows.get(depth) else Row {}) == grid.row_at(set.columns, position, depth)
