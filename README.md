@@ -40,6 +40,7 @@ read, and with 3 if the output can't be written.
 | Option | For | Meaning |
 |-|-|-|
 | `--height N` | set | The most cells in a column, 20 by default |
+| `--width N` | set | The most columns on a sheet, from 1 to 200. Without it, each page is one sheet |
 | `--no-start FILE` | set | The characters that can't begin a column, in place of tables/no-start.txt |
 | `--punctuation FILE` | both | The vertical forms, in place of tables/punctuation.txt |
 
@@ -83,10 +84,49 @@ line of the text, unless it's marked. Only a few things need a mark:
 | `--` | between two guides | this row only divides them |
 | `__` | in a word or a guide, or last in a column | a full-width space, which is a blank anywhere else |
 | `..` | anywhere | a half-width space |
-| `[]` | at the edge of a page | an empty line, which is two blank columns anywhere else |
+| `[]` | at the edge of a sheet | an empty line, which is two blank columns anywhere else |
 | a form feed | on its own line | a page break |
+| `<<` | alone on the line above a form feed | that break was added, and isn't part of the notice |
 
 Spaces at the end of a line are ignored, even after a form feed.
+
+### Fitting a notice onto sheets
+
+`set --width N` puts at most N columns on a sheet. A text column and its guide column count as one,
+and so does an empty line. With `tategaki set --height 5 --width 3`,
+
+```
+例大祭
+次第
+10時｜神楽《かぐら》奉納
+直会
+```
+
+becomes these two sheets, where `^L` stands for the form feed:
+
+```
+　　次　例
+　　第　大
+　　　　祭
+<<
+^L
+直　奉　10
+会　納　時
+　　　　神か
+　　　　楽ぐ
+　　　　　ら
+　　　　<-
+```
+
+A line of two or three columns, such as the third here, moves whole to the next sheet if it doesn't
+fit and a sheet can hold it. Any other line starts where there's room, and `<-` carries it on to the
+next sheet. A short sheet is padded on the left. ［＃改ページ］ always begins a new sheet, and prints
+just its form feed.
+
+`read` needs no option, and takes sheets of any sizes. It leaves out the breaks that are marked with
+`<<`, so you can edit the text and set it again. `<<` may have spaces around it. It's refused if
+anything else is on its line, if the next line doesn't begin with a form feed, or if the sheet before
+or after that has no column.
 
 ### Check what's read from a hand-typed grid
 
@@ -133,18 +173,19 @@ and `神楽`.
 
 ## What's proved, checked and tested
 
-**Proved,** for every input, height and pair of tables. The proofs don't rule out a crash, or that a
+**Proved,** for every input, height, width and pair of tables. The proofs don't rule out a crash, or that a
 good notice or grid is refused while it's parsed.
 
 | What's proved | Where | Where the proof stops |
 |-|-|-|
 | Parsing horizontal text drops, adds and moves no character, and nor does writing a line. | `horizontal.parse`, `write_line` | It ignores backslashes, so it doesn't tell markup from the same characters as text. Nor does it say which digits share a cell. |
 | The printed grid holds the whole notice in order, with its lines and page breaks. A word and its guide are whole and side by side in one column, and a two-digit cell stays one cell. | `setting.set_grid` | src/grid.stet defines a grid's bytes. That they line up on a screen depends on the font. |
-| No text or guide is printed below `--height` rows, and there's at most one more row, for `<-`. | `setting.set_grid` | |
+| No text or guide is printed below `--height` rows of a sheet, and there's at most one more row, for `<-`, before any break. | `setting.set_grid` | |
+| No sheet has more than `--width` columns, and no empty one is added. A line of two or three columns is never divided if a sheet can hold it, and a break is only added after a full sheet or to keep such a line whole. | `setting.set_grid`, `grid.sheets_of`, `sheets.size_of_first` | It doesn't say that lines break into the same columns at every width, though the code that breaks them is never given the width. |
 | No printed column of main text begins with a character that the no-start table lists, or with its vertical form, even with a variation selector or other marks after it. | `setting.set_grid`, `NoStart.forbids` | It starts from the tables as they were parsed. It's about the top cell, so such a character may come just below a space there. |
-| A line that parses is only refused if it begins with a forbidden character, has a part that allows no break and overflows a column, or holds a vertical form that would read back as something else. The refusal names that line. | `setting.set_grid` | It doesn't say that columns are filled as far as they can be. |
-| Reading the cells of a page that was set gives back exactly its lines, words and guides, and turned punctuation turns back. | `Page.read_lines`, `column.read_pieces`, `reading.turned_back` | It starts from cells. That a printed grid divides into the same pages and cells again isn't proved. |
-| Reading any grid, even one typed by hand, drops and adds no character or page break. Once a column's rows are found, its text and its guides each keep their order. | `reading.read_grid`, `column.read_pieces` | It leaves out padding, full-width spaces and marks. For a hand-typed page, it doesn't say where cells divide, which columns are guides, which word a guide belongs to, or how columns make up lines and in what order. |
+| A line that parses is only refused if it begins with a forbidden character, has a part that allows no break and overflows a column, or holds a vertical form that would read back as something else. The refusal names that line, and the width is never a reason. | `setting.set_grid` | It doesn't say that columns are filled as far as they can be. |
+| Reading the cells of the sheets that a page was set on gives back exactly its lines, words and guides, and turned punctuation turns back. | `Page.next_sheet`, `Page.read_lines`, `column.read_pieces`, `reading.turned_back` | It starts from cells. That a printed grid divides into the same pages, sheets and cells again isn't proved. |
+| Reading any grid, even one typed by hand, drops and adds no character, and gives a page break for each form feed, less one for each `<<`. Once a column's rows are found, its text and its guides each keep their order. | `reading.read_grid`, `column.read_pieces` | It leaves out padding, full-width spaces and marks. For a hand-typed page, it doesn't say where cells divide, which columns are guides, which word a guide belongs to, which form feed a `<<` marks, or how columns make up lines and in what order. |
 | A refusal prints nothing to standard output. A conversion that succeeds is printed whole, or else the exit code is 3. | `main` | It doesn't cover reading the options and the files, or that they reach the right conversion. |
 
 **Checked on every run:** each command reads its own output back, and stops without printing unless
@@ -155,7 +196,8 @@ byte order mark. So the round trip as a whole is checked, and only the parts abo
 good input always passes the checks is only tested.
 
 **Only tested:** the rest, which includes all of the table's last column except for fonts.
-- src/setting_model.tests compares whole grids with a separate model's, under three pairs of tables.
+- src/setting_model.tests compares whole grids with a separate model's, under three pairs of tables,
+  with and without a width.
 - src/reading_model.tests types grids as people might, and compares what's read with what was meant.
 - Each entry of the two built-in tables is tested, and so is the absence of any other character.
 - Supplied tables are tested with each kind of line ending, and with marks after their entries.
