@@ -82,6 +82,8 @@ pub fn read_grid(text: Str, punctuation: Punctuation) -> List<Block> {
     while row.strip_prefix(cells.page_break) is some(rest) {
       invariant page.sheet.top <= line or row.is_empty()
       invariant follows_form_feeds(row.bytes, whole_row.bytes)
+
+      // A mark is used up by the first form feed on the next line.
       invariant open_mark is none or row.starts_with(cells.page_break)
       invariant has_kept(typed, whole_row.size - row.size, open_mark, blocks, page, punctuation)
 

@@ -59,6 +59,7 @@ pub fn set_grid(blocks: [Block], style: Style, width: Width?) -> Text {
   var text = "", page = List<Drawn>()
   spec var earlier: List<List<Column>> = []
   for index, block in blocks {
+    // The finished pages are printed, and the open one holds whole lines that keep the rules.
     invariant is_set(page, style)
     invariant are_pages(earlier, text.bytes, style, width)
     invariant Grid { earlier, last: sources(page) }.content() == notice.content(blocks[..index])

@@ -121,7 +121,6 @@ pub fn Sheet.columns_from_left(self, may_go_on: Bool) -> List<Column> {
 
   while index < @strips.size {
     invariant 0 <= gap <= index <= @strips.size
-    invariant may_go_on or columns.is_empty() or not columns[0].continues
 
     invariant every set: grid.Sheet {
       if @shows(set) { is_read_up_to(set, columns, index, gap) }

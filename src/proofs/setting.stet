@@ -115,11 +115,6 @@ proof fn one_more_sheet(
     )
       + (if start + size < page.size { "<<\n\u{c}\n".bytes } else { [] })
       + grid.page_text(page[start + size..], width, punctuation)
-
-  prove page[start..].map(one => one.continues) == continues[start..]
-  prove page[start..][size..] == page[start + size..]
-  prove page[start..][..size] == page[start..start + size]
-  prove grid.sheets_of(page[start..], width)[1..] == grid.sheets_of(page[start + size..], width)
 }
 
 proof fn last_page(plan: Grid, text: [u8], blocks: [Block], style: Style, width: Width?) {
@@ -127,8 +122,6 @@ proof fn last_page(plan: Grid, text: [u8], blocks: [Block], style: Style, width:
   require plan.content() == notice.content(blocks)
 
   claim is_setting(text + grid.page_text(plan.last, width, style.punctuation), blocks, style, width)
-
-  prove every page in plan.pages() { keeps_rules(page, style, width) }
 }
 
 // ## Printing a sheet
@@ -204,7 +197,6 @@ proof fn one_more_column(
 
   claim has_columns(after, width - position, sheet_of(columns, width), style.punctuation)
 
-  prove columns[position].is_right(style)
   prove every depth in 0..after.size {
     is_turned(
       grid.row_at(sources(columns), position, depth),

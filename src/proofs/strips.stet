@@ -102,15 +102,12 @@ proof fn column_at(sheet: Sheet, set: grid.Sheet, index: Int, rows: [Row], body:
 
   position = set.width - 1 - index / 2
   strip_for(sheet, set, index)
-  drawn = column.drawing(set.columns[position].pieces)
   prove every depth in 0..=max(rows.size, grid.tallest(set.columns)) {
     (rows.get(depth) else Row {}) == grid.row_at(set.columns, position, depth)
   } by {
     same_cell(sheet, set, index + 1, depth)
   }
 
-  prove rows.last() != Row {}
-  prove drawn.is_prefix_of(rows)
   if set.columns[position].continues {
     prove grid.row_at(set.columns, position, grid.tallest(set.columns))
       == Row { text: :mark(:continues) }
