@@ -1,7 +1,9 @@
 # Notes
 
 ## Open questions about the spec
-None.
+- What should happen to a number that no column can hold, by itself or with the forbidden characters
+  after it? Keeping it whole would break rule 3 or 5, so it isn't refused. It begins a column, and is
+  then divided with no warning: `金15000円` at height 4 is `金`, `1500` and `0円`.
 
 ## Rules that must always hold
 1. A notice that I set vertically reads back with the same text, guides, lines and page breaks.
@@ -18,6 +20,9 @@ None.
     the added ones.
 11. The width never changes what's in a column, so names, guides, numbers and forbidden starts are
     as safe on a new sheet as anywhere.
+12. No column ends inside a number, unless rules 3 and 5 leave it nowhere else to end. A number that
+    moves keeps its cells and their order.
+13. If filling each column as far as it can be divides no number in a line, those are its columns.
 
 ## Other rules that a user would notice
 - Output has LF line endings, a final newline and no byte order mark, whatever the input had.
@@ -29,10 +34,12 @@ None.
   only spaces follow them, the first row is the next line, even if that's blank.
 - The forbidden starts are whatever the no-start table lists, built in or supplied. A line that
   begins with one, such as ～ご案内～, is refused. One may stand just below a space.
-- Full-width １０ has two cells, so a column may break between them.
-- A column is filled as far as it can be. A forbidden character takes the character or guided word
-  before it to the next column, and never hangs below the last row.
-- A number of three or more digits may break between columns.
+- Full-width １０ has two cells, which stay together as any number's do.
+- A column is filled as far as it can be without dividing a number. A forbidden character takes the
+  character, number or guided word before it to the next column, and never hangs below the last row.
+- A number whose first digit is in the no-start table takes what's before it to the next column too.
+- A digit or a separator that has a variation selector or another mark, such as a keycap, isn't part
+  of a number. Numbers are found in the horizontal text, so the punctuation table makes no difference.
 - Without `--width`, a page is one sheet, as wide as its text needs. No line crosses one of my own
   page breaks, at any width.
 - With `--width`, every sheet that has a column is padded to that width, even a notice's only one.
