@@ -1,6 +1,7 @@
 // Decides where a line breaks into columns.
 import ./column { height_of }
 import ./notice { Piece }
+import ./numbers
 import ./tables { NoStart }
 
 // The pieces in start..end have to share a column, and need this many rows.
@@ -13,7 +14,7 @@ fn can_start(piece: Piece, no_start: NoStart) -> Bool { not no_start.forbids(pie
 
 // Fills each column as far as the rules allow. An empty line has no columns.
 pub fn break_line(line: [Piece], height: Int, no_start: NoStart) -> List<List<Piece>> {
-  // Nothing is lost, repeated or reordered, and each guided word or number is whole in one column.
+  // Nothing is lost, repeated or reordered, and each guided word is whole in one column.
   claim if succeeds { result.flat_map(pieces => pieces) == line }
   claim if succeeds {
     every pieces in result {
@@ -34,7 +35,7 @@ pub fn break_line(line: [Piece], height: Int, no_start: NoStart) -> List<List<Pi
     invariant 0 <= start <= line.size and columns.flat_map(pieces => pieces) == line[..start]
     invariant start == line.size or can_start(line[start], no_start)
 
-    end = column_end(line, start, height, no_start)
+    end = before_number(line, start, column_end(line, start, height, no_start), no_start)
     columns.push(copy line[start..end])
     start = end
   }
@@ -50,7 +51,7 @@ pub spec fn is_too_tall(run: TooTall, line: [Piece], height: Int, no_start: NoSt
     and every at in run.start + 1..run.end { no_start.forbids(line[at].first_glyph()) }
 }
 
-// Returns the last place where the column that begins at `start` may end.
+// Returns the last place where the column that begins at `start` may end, even inside a number.
 fn column_end(line: [Piece], start: Int, height: Int, no_start: NoStart) -> Int {
   require 0 <= start < line.size
 
@@ -75,6 +76,19 @@ fn column_end(line: [Piece], start: Int, height: Int, no_start: NoStart) -> Int 
       if rows > height { fail TooTall { start, end: at + 1, rows } }
       end = at + 1
     }
+  }
+
+  end
+}
+
+// Moves a column's end back until it divides no number. If that would leave the column empty, the
+// end stays where it is, since a notice that fits is never refused.
+fn before_number(line: [Piece], start: Size, end: Int, no_start: NoStart) -> Int {
+  require start < end <= line.size
+
+  if not numbers.is_divided_at(line, end) { return end }
+  for at in reverse start + 1..end {
+    if not numbers.is_divided_at(line, at) and can_start(line[at], no_start) { return at }
   }
 
   end

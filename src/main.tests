@@ -161,3 +161,18 @@ test "a listed ゞ doesn't begin a column when it's decomposed and has a mark" w
       == CommandResult { stdout: "夏\u{3000}春\n{last}\n\u{3000}\u{3000}<-\n" }
   })
 }
+
+test "a time is kept whole by a no-start table that doesn't list its colon" with scenarios {
+  with_tool(() => {
+    write_file("stops.txt", "。\n")
+    expect run_command("set --height 4 --no-start stops.txt", input: "朝は9:30\n")
+      == CommandResult { stdout: "9 ・朝\n: ・は\n30\n・・<-\n".replace("・", "\u{3000}") }
+  })
+}
+
+test "an old grid with a divided number reads as before" with scenarios {
+  with_tool(() => {
+    divided = "30・開\nで・始\nす・は\n・・9\n・・:\n・・<-\n".replace("・", "\u{3000}")
+    expect run_command("read", input: divided) == CommandResult { stdout: "開始は9:30です\n" }
+  })
+}

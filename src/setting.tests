@@ -120,3 +120,70 @@ test "my own breaks and empty pages are kept, and an empty line at a sheet's edg
   expect set_text("秋\n\n", 3, width: 3) == "・・[]・秋\n"
   expect set_text("", 3, width: 3) == ""
 }
+
+test "a time, a price or a phone number begins the next column" {
+  expect set_text("開始は9:30です\n", 5) == """
+    9 ・開
+    : ・始
+    30・は
+    で
+    す
+    ・・<-
+
+    """
+  expect set_text("初穂料３，０００円\n御神酒は1.8升\n祭礼の年は20\\27\n", 6) == """
+    20・祭・1 ・御・３・初
+    27・礼・. ・神・︐・穂
+    ・・の・8 ・酒・０・料
+    ・・年・升・は・０
+    ・・は・・・・・０
+    ・・・・・・・・円
+    ・・<-・・・<-・・・<-
+
+    """
+  expect set_text("電話　03-1234-5678\n", 12) == """
+    03・電
+    - ・話
+    1 ・__
+    2
+    3
+    4
+    -
+    5
+    6
+    7
+    8
+    ・・<-
+
+    """
+}
+
+test "a stop takes the whole number before it to the next column" {
+  expect set_text("金1500、米\n", 5) == """
+    米・1 ・金
+    ・・5
+    ・・0
+    ・・0
+    ・・︑
+    ・・<-・<-
+
+    """
+}
+
+test "a column may end between two numbers, in kanji numerals, or before a guided digit" {
+  expect set_text("9:30〜17:00\n初穂料は三千円\n神楽の部1--2\n神楽の部第1｜2《に》\n", 6) == """
+    2 に神・- ・神・円・初・17・9
+    ・・楽・2 ・楽・・・穂・: ・:
+    ・・の・・・の・・・料・00・30
+    ・・部・・・部・・・は・・・〜
+    ・・第・・・1 ・・・三
+    ・・1 ・・・- ・・・千
+    ・・<-・・・<-・・・<-・・・<-
+
+    """
+}
+
+test "sheets are filled from the columns that keep numbers whole" {
+  expect set_text("案内\n初穂料1500円\n", 4, width: 3)
+    == "・・・・案\n・・・・内\n<<\n\u{c}\n円・1 ・初\n・・5 ・穂\n・・0 ・料\n・・0\n・・<-・<-\n"
+}

@@ -50,13 +50,20 @@ fn Tables.turn(self, cell: Str) -> Text {
 }
 
 // Rows that can't be parted. Each has a cell of text and a cell of guide.
-data Unit { rows: List<Text>, is_guided: Bool, is_forbidden: Bool }
+// In `shape`, 9 stands for digits, : for what may separate them, and x for anything else.
+data Unit { rows: List<Text>, is_guided: Bool, is_forbidden: Bool, shape: Text }
+
+fn shape_of(cell: Str) -> Text {
+  if cell.trim().chars.all(c => c is '0'..='9' | '０'..='９') { return "9" }
+  if ": , . - ： ， ． －".words().has(cell.trim()) { ":" } else { "x" }
+}
 
 fn Tables.unit(self, cells: [Str], guide: [Str]) -> Unit {
   Unit {
     rows: List.filled_by(cells.size, at => @turn(cells[at]) + @turn(guide.get(at) else "・")),
     is_guided: not guide.is_empty(),
     is_forbidden: @forbids.split(',').has(@turn(cells[0])),
+    shape: if guide.is_empty() { shape_of(cells[0]) } else { "x" },
   }
 }
 
@@ -82,12 +89,18 @@ data Column { rows: List<Text> = [], continues: Bool = false }
 fn model_line(units: [Unit], height: Int) -> List<Column>? {
   if units.is_empty() { return [Column {}] }
   if units[0].is_forbidden { return none }
+
+  // Each number becomes a run of 9s. The first pass misses the second separator of 9:9:9.
+  shapes = units.map(unit => unit.shape).join("").replace("9:9", "999").replace("9:9", "999")
   var columns = List<Column>(), rest = units
   while not rest.is_empty() {
-    end = try List.filled_by(min(rest.size, height), at => at + 1).last_where(size => {
+    ends = List.filled_by(min(rest.size, height), at => at + 1).filter(size => {
       rows_of(rest[..size]).size <= height and (size == rest.size or not rest[size].is_forbidden)
     })
 
+    done = units.size - rest.size
+    whole = ends.filter(size => not shapes[done + size - 1..].starts_with("99"))
+    end = try (whole.last() else ends.last())
     columns.push(Column { rows: rows_of(rest[..end]), continues: end < rest.size })
     rest = rest[end..]
   }
