@@ -17,6 +17,11 @@ table Word     | text: Str          | cells: Str | guide: Str = "" {
   arrow        | "→"                | "→ "
   date         | "10月"             | "10,月"
   year         | "2027年"           | "2 ,0 ,2 ,7 ,年"
+  time         | "10:30時"          | "10,: ,30,時"
+  wide_digit   | "３"               | "３"
+  wide_comma   | "，"               | "，"
+  hyphen       | "-"                | "- "
+  guided_digit | "｜2《に》"        | "2 "       | "に"
   long_guide   | "｜森《もり》"     | "森,・"    | "も,り"
   short_guide  | "｜百舌鳥《もず》" | "百,舌,鳥" | "も,ず,||"
   turned_guide | "｜「20《→。》"    | "「,20"    | "→ ,。"
@@ -24,7 +29,7 @@ table Word     | text: Str          | cells: Str | guide: Str = "" {
 
 // The cells that each pair of tables turns, and those that it keeps from the top of a column.
 table Tables | turns: Str          | forbids: Str {
-  built_in   | "「=﹁,。=︒"       | "︒,︒\u{fe00},ッ"
+  built_in   | "「=﹁,。=︒,，=︐" | "︒,︒\u{fe00},ッ,︐,: "
   supplied   | "→ =↓ ,。=︒,A =Ａ" | "︒,︒\u{fe00},↓ ,森,10"
   empty      | ""                  | ""
 }
@@ -200,6 +205,21 @@ test "every three words are set as the model sets them, in short columns" {
     for second in Word.all {
       compare(Word.all.map(third => Line.words([first, second, third])), height, tables)
     }
+  }
+}
+
+test "every five parts of numbers are set as the model sets them, in short columns" {
+  set_time_limit(120s)
+  tables = each(Tables.all)
+  height = each(1..=5)
+  parts: List<Word> = [:wide_digit, :wide_comma, :hyphen, :date, :stop, :guided_digit]
+  var lines: List<List<Word>> = [[]]
+  for _ in 0..5 {
+    lines = lines.flat_map(words => parts.map(part => words + [part]))
+  }
+
+  for some_lines in lines.chunks(6) {
+    compare(some_lines.map(words => Line.words(words)), height, tables)
   }
 }
 

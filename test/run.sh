@@ -45,6 +45,16 @@ round_trip line 5
 round_trip line 5 1
 round_trip line 1000000
 
+# Half a million prices and times, with a column on each sheet. A divided one would hold <-.
+{ repeat '金３，０００円、9:30から。' 250000; echo; } > prices
+round_trip prices 7 1
+test "$(tr -d '\n' < grid | grep -oF -e '３︐０００' -e '9:30' | wc -l)" -eq 500000
+
+# A number of a million digits has to be divided, in short columns and in tall ones.
+{ printf '金'; repeat '1234,' 250000; echo '5円'; } > digits
+round_trip digits 5
+round_trip digits 500000
+
 # A tall column at the left of very many short ones must not cost their product.
 { yes '春' | head -n 100000; repeat '秋' 100000; echo; } > ragged
 round_trip ragged 100000
