@@ -120,6 +120,13 @@ pub spec fn ends_a_line(columns: [Column]) -> Bool {
   columns.is_empty() or not columns[columns.size - 1].continues
 }
 
+// True if the columns in start..end are one whole line.
+pub spec fn is_line(page: [Column], start: Int, end: Int) -> Bool {
+  0 <= start < end <= page.size
+    and ends_a_line(page[..start])
+    and every at in start..end { page[at].continues == (at < end - 1) }
+}
+
 pub spec fn has_whole_lines(page: [Column]) -> Bool { joins_only_text(page) and ends_a_line(page) }
 
 pub spec fn can_turn(cell: Cell, punctuation: Punctuation) -> Bool {

@@ -29,10 +29,26 @@ pub spec fn is_setting(text: [u8], blocks: [Block], style: Style, width: Width?)
 spec fn keeps_rules(page: [Column], style: Style, width: Width?) -> Bool {
   grid.has_whole_lines(page)
     and grid.turns_back(page, style.punctuation)
+    and breaks_well(page, style)
     and every sheet in grid.sheets_of(page, width) {
       grid.keeps_height(sheet, style.height, style.punctuation)
         and grid.starts_well(sheet, style.no_start, style.punctuation)
     }
+}
+
+// In each of the page's lines that has text, every column ends at the best place.
+spec fn breaks_well(page: [Column], style: Style) -> Bool {
+  every start in 0..page.size {
+    every end in start + 1..=page.size {
+      if grid.is_line(page, start, end) { line_breaks_well(page[start..end], style) }
+    }
+  }
+}
+
+spec fn line_breaks_well(columns: [Column], style: Style) -> Bool {
+  parts = columns.map(one => one.pieces)
+  line = parts.flat_map(pieces => pieces)
+  line.is_empty() or layout.ends_well(parts, line, style.height, style.no_start)
 }
 
 // The only reasons to refuse a line.
@@ -60,7 +76,7 @@ pub fn set_grid(blocks: [Block], style: Style, width: Width?) -> Text {
   spec var earlier: List<List<Column>> = []
   for index, block in blocks {
     // The finished pages are printed, and the open one holds whole lines that keep the rules.
-    invariant is_set(page, style)
+    invariant is_set(page, style) and breaks_well(sources(page), style)
     invariant are_pages(earlier, text.bytes, style, width)
     invariant Grid { earlier, last: sources(page) }.content() == notice.content(blocks[..index])
 
@@ -68,6 +84,7 @@ pub fn set_grid(blocks: [Block], style: Style, width: Width?) -> Text {
       :line(pieces) => {
         columns = set_line(pieces, index + 1, style)
         proof one_more_line(page, columns, style)
+        proof lines_break_well(sources(page), sources(columns), style)
         page.append(columns)
       }
       :page_break => {
@@ -85,7 +102,10 @@ pub fn set_grid(blocks: [Block], style: Style, width: Width?) -> Text {
 }
 
 fn set_line(pieces: [Piece], line: Int, style: Style) -> List<Drawn> {
-  claim if succeeds { is_set(result, style) }
+  claim if succeeds {
+    is_set(result, style) and breaks_well(sources(result), style)
+  }
+
   claim if succeeds {
     grid.content(sources(result)) == notice.items_of(pieces) + [Item.line_end]
   }
@@ -121,6 +141,8 @@ fn set_line(pieces: [Piece], line: Int, style: Style) -> List<Drawn> {
   }
 
   proof content_of_parts(sources(columns), parts)
+  prove sources(columns).map(one => one.pieces) == parts
+  prove line_breaks_well(sources(columns), style)
   columns
 }
 

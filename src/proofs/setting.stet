@@ -65,13 +65,37 @@ proof fn one_more_line(page: [Drawn], line: [Drawn], style: Style) {
     == grid.content(sources(page)) + grid.content(sources(line))
 }
 
+proof fn lines_break_well(page: [Column], more: [Column], style: Style) {
+  require grid.ends_a_line(page), breaks_well(page, style), breaks_well(more, style)
+
+  claim breaks_well(page + more, style)
+
+  both = page + more
+  prove every start in 0..both.size {
+    every end in start + 1..=both.size {
+      if grid.is_line(both, start, end) { line_breaks_well(both[start..end], style) }
+    }
+  } by {
+    if grid.is_line(both, start, end) {
+      if start < page.size {
+        prove not both[page.size - 1].continues
+        prove grid.is_line(page, start, end)
+        prove both[start..end] == page[start..end]
+      } else {
+        prove grid.is_line(more, start - page.size, end - page.size)
+        prove both[start..end] == more[start - page.size..end - page.size]
+      }
+    }
+  }
+}
+
 spec fn are_pages(pages: [List<Column>], text: [u8], style: Style, width: Width?) -> Bool {
   text == Grid { earlier: pages, last: [] }.text(width, style.punctuation)
     and every page in pages { keeps_rules(page, style, width) }
 }
 
 proof fn page_keeps_rules(page: [Drawn], style: Style, width: Width?) {
-  require is_set(page, style)
+  require is_set(page, style), breaks_well(sources(page), style)
 
   claim keeps_rules(sources(page), style, width)
 
