@@ -82,6 +82,8 @@ pub fn break_line(line: [Piece], height: Int, no_start: NoStart) -> List<List<Pi
     // The columns so far hold exactly the part of the line that's done.
     invariant 0 <= start <= line.size and columns.flat_map(pieces => pieces) == line[..start]
     invariant start == line.size or can_start(line[start], no_start)
+
+    // Where a column ends depends only on where it begins, so no later one can spoil it.
     invariant ends_well(columns, line, height, no_start)
 
     last_end = column_end(line, start, height, no_start)
@@ -120,11 +122,7 @@ fn column_end(line: [Piece], start: Int, height: Int, no_start: NoStart) -> Int 
     }
 
     rows += column.rows_added(line[start..at], line[at])
-    if rows > height and end > start {
-      proof longer_runs_overflow(line, start, at + 1)
-      break
-    }
-
+    if rows > height and end > start { break }
     if at + 1 == line.size or can_start(line[at + 1], no_start) {
       if rows > height { fail TooTall { start, end: at + 1, rows } }
       end = at + 1

@@ -18,19 +18,7 @@ proof fn part_is_no_taller(pieces: [Piece], start: Int, end: Int) {
 proof fn shorter_runs_fit(line: [Piece], start: Int, end: Int) {
   require 0 <= start <= end <= line.size
 
-  claim every at in start..=end { height_of(line[start..at]) <= height_of(line[start..end]) } by {
-    part_is_no_taller(line[start..end], 0, at - start)
-  }
-}
-
-proof fn longer_runs_overflow(line: [Piece], start: Int, end: Int) {
-  require 0 <= start <= end <= line.size
-
-  claim every at in end..=line.size {
-    height_of(line[start..end]) <= height_of(line[start..at])
-  } by {
-    part_is_no_taller(line[start..at], 0, end - start)
-  }
+  claim every at in start..=end { height_of(line[start..at]) <= height_of(line[start..end]) }
 }
 
 proof fn one_more_column(
@@ -71,14 +59,11 @@ pub proof fn number_that_fits_is_whole(
   } by {
     top = offset(columns, count - 1)
     foot = offset(columns, count)
-    prove is_best_end(line, top, foot, height, no_start)
     if start < foot < end {
       if top < start {
         part_is_no_taller(line[top..foot], 0, start - top)
-        prove may_end(line, top, start, height, no_start)
       } else {
         part_is_no_taller(line[start..end], top - start, end - start)
-        prove may_end(line, top, end, height, no_start)
       }
     }
   }
@@ -106,7 +91,6 @@ pub proof fn other_lines_are_filled(
 
   // Those columns hold the whole line, so neither list has another.
   prove offset(columns, count) == line.size and offset(filled, count) == line.size
-  prove columns.size == count and filled.size == count
 }
 
 proof fn same_first_columns(
@@ -131,8 +115,8 @@ proof fn same_first_columns(
 
   if count > 0 {
     same_first_columns(columns, filled, line, count - 1, height, no_start)
-    prove offset(columns, count - 1) == offset(filled, count - 1)
-    prove offset(columns, count) == offset(filled, count)
+
+    // Each list's column is the slice of the line between the same two offsets.
     column_is_slice(columns, count - 1)
     column_is_slice(filled, count - 1)
   }

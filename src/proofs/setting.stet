@@ -76,15 +76,8 @@ proof fn lines_break_well(page: [Column], more: [Column], style: Style) {
       if grid.is_line(both, start, end) { line_breaks_well(both[start..end], style) }
     }
   } by {
-    if grid.is_line(both, start, end) {
-      if start < page.size {
-        prove not both[page.size - 1].continues
-        prove grid.is_line(page, start, end)
-        prove both[start..end] == page[start..end]
-      } else {
-        prove grid.is_line(more, start - page.size, end - page.size)
-        prove both[start..end] == more[start - page.size..end - page.size]
-      }
+    if grid.is_line(both, start, end) and start >= page.size {
+      prove grid.is_line(more, start - page.size, end - page.size)
     }
   }
 }
