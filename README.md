@@ -67,6 +67,35 @@ and to keep that you have to double it, as in `お守り1\\500`.
 cells 10, 5, 0 and 0, with no yen sign and no warning, and `1\50` as 1 and 50. They read back as they
 were typed.
 
+### Prices, times and phone numbers
+
+If a column would end inside a number, `set` ends it just before that number, which begins the next
+column. At `--height 5`, `開始は9:30です` is
+
+```
+9 　開
+: 　始
+30　は
+で
+す
+　　<-
+```
+
+- A number is a run of digits in the main text, `0` to `9` and `０` to `９` in any mix. Two-digit
+  cells count, so `20\27` is one number.
+- One of `:` `,` `.` `-` `：` `，` `．` `－` is part of it if there's a digit just before and just
+  after. So `9:30`, `1.8`, `3,000` and `03-1234-5678` are each one number, whatever the no-start table
+  lists.
+- Anything else ends it. `9:30〜17:00` and `1--2` are two numbers each, and a column may end between
+  `1500` and `円`.
+- Kanji numerals aren't digits, and a word with a guide is never part of a number.
+
+A character that can't begin a column takes the whole number before it to the next column.
+
+**A number that no column can hold is still divided, with no warning.** That includes one that only
+overflows with what has to stay beside it, such as `1500、` at `--height 4`. It begins a column and
+goes on in the next, so use a greater height. `read` joins a divided number as it does any text.
+
 ## Grids
 
 Each cell is as wide as a kanji. It holds one wide character, two digits, or a narrow character and
@@ -183,7 +212,9 @@ good notice or grid is refused while it's parsed.
 | No text or guide is printed below `--height` rows of a sheet, and there's at most one more row, for `<-`, before any break. | `setting.set_grid` | |
 | No sheet has more than `--width` columns, and no empty one is added. A line of two or three columns is never divided if a sheet can hold it, and a break is only added after a full sheet or to keep such a line whole. | `setting.set_grid`, `grid.sheets_of`, `sheets.size_of_first` | It doesn't say that lines break into the same columns at every width, though the code that breaks them is never given the width. |
 | No printed column of main text begins with a character that the no-start table lists, or with its vertical form, even with a variation selector or other marks after it. | `setting.set_grid`, `NoStart.forbids` | It starts from the tables as they were parsed. It's about the top cell, so such a character may come just below a space there. |
-| A line that parses is only refused if it begins with a forbidden character, has a part that allows no break and overflows a column, or holds a vertical form that would read back as something else. The refusal names that line, and the width is never a reason. | `setting.set_grid` | It doesn't say that columns are filled as far as they can be. |
+| Each column ends at the last place that its height and the no-start table allow and that divides no number. Only if there's no such place does it end inside a number, and then as late as it can. | `setting.set_grid`, `numbers.is_divided_at` | It starts from the line's cells, as they were parsed. |
+| A number is never divided if a column can hold it, along with whatever the no-start table ties to it. If filling each column as far as it can be divides no number in a line, those are its columns. | `layout.number_that_fits_is_whole`, `other_lines_are_filled` | If the table ties two numbers together, it only covers them when one column can hold both. |
+| A line that parses is only refused if it begins with a forbidden character, has a part that allows no break and overflows a column, or holds a vertical form that would read back as something else. The refusal names that line, and the width is never a reason. | `setting.set_grid` | |
 | Reading the cells of the sheets that a page was set on gives back exactly its lines, words and guides, and turned punctuation turns back. | `Page.next_sheet`, `Page.read_lines`, `column.read_pieces`, `reading.turned_back` | It starts from cells. That a printed grid divides into the same pages, sheets and cells again isn't proved. |
 | Reading any grid, even one typed by hand, drops and adds no character, and gives a page break for each form feed, less one for each `<<`. Once a column's rows are found, its text and its guides each keep their order. | `reading.read_grid`, `column.read_pieces` | It leaves out padding, full-width spaces and marks. For a hand-typed page, it doesn't say where cells divide, which columns are guides, which word a guide belongs to, which form feed a `<<` marks, or how columns make up lines and in what order. |
 | A refusal prints nothing to standard output. A conversion that succeeds is printed whole, or else the exit code is 3. | `main` | It doesn't cover reading the options and the files, or that they reach the right conversion. |
@@ -197,7 +228,7 @@ good input always passes the checks is only tested.
 
 **Only tested:** the rest, which includes all of the table's last column except for fonts.
 - src/setting_model.tests compares whole grids with a separate model's, under three pairs of tables,
-  with and without a width.
+  with and without a width, and with numbers at every short height.
 - src/reading_model.tests types grids as people might, and compares what's read with what was meant.
 - Each entry of the two built-in tables is tested, and so is the absence of any other character.
 - Supplied tables are tested with each kind of line ending, and with marks after their entries.
