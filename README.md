@@ -202,22 +202,27 @@ and `神楽`.
 
 ## What's proved, checked and tested
 
-**Proved,** for every input, height, width and pair of tables. The proofs don't rule out a crash, or that a
-good notice or grid is refused while it's parsed.
+**Proved,** for every input, height, width and pair of tables. All the rules below share these gaps:
 
-| What's proved | Where | Where the proof stops |
+- They don't rule out a crash, or that a good notice or grid is refused while it's parsed.
+- They don't cover reading the options, the files and the tables, or handing them to the right command.
+- The rules about `set`'s grid start from the parsed notice. Telling markup from text, and choosing
+  which digits share a cell, are only tested.
+
+| What's proved | Where | Other gaps |
 |-|-|-|
-| Parsing horizontal text drops, adds and moves no character, and nor does writing a line. | `horizontal.parse`, `write_line` | It ignores backslashes, so it doesn't tell markup from the same characters as text. Nor does it say which digits share a cell. |
-| The printed grid holds the whole notice in order, with its lines and page breaks. A word and its guide are whole and side by side in one column, and a two-digit cell stays one cell. | `setting.set_grid` | src/grid.stet defines a grid's bytes. That they line up on a screen depends on the font. |
-| No text or guide is printed below `--height` rows of a sheet, and there's at most one more row, for `<-`, before any break. | `setting.set_grid` | |
-| No sheet has more than `--width` columns, and no empty one is added. A line of two or three columns is never divided if a sheet can hold it, and a break is only added after a full sheet or to keep such a line whole. | `setting.set_grid`, `grid.sheets_of`, `sheets.size_of_first` | It doesn't say that lines break into the same columns at every width, though the code that breaks them is never given the width. |
-| No printed column of main text begins with a character that the no-start table lists, or with its vertical form, even with a variation selector or other marks after it. | `setting.set_grid`, `NoStart.forbids` | It starts from the tables as they were parsed. It's about the top cell, so such a character may come just below a space there. |
-| Each column ends at the last place that its height and the no-start table allow and that divides no number. Only if there's no such place does it end inside a number, and then as late as it can. | `setting.set_grid`, `numbers.is_divided_at` | It starts from the line's cells, as they were parsed. |
-| A number is never divided if a column can hold it, along with whatever the no-start table ties to it. If filling each column as far as it can be divides no number in a line, those are its columns. | `layout.number_that_fits_is_whole`, `other_lines_are_filled` | If the table ties two numbers together, it only covers them when one column can hold both. |
-| A line that parses is only refused if it begins with a forbidden character, has a part that allows no break and overflows a column, or holds a vertical form that would read back as something else. The refusal names that line, and the width is never a reason. | `setting.set_grid` | |
-| Reading the cells of the sheets that a page was set on gives back exactly its lines, words and guides, and turned punctuation turns back. | `Page.next_sheet`, `Page.read_lines`, `column.read_pieces`, `reading.turned_back` | It starts from cells. That a printed grid divides into the same pages, sheets and cells again isn't proved. |
-| Reading any grid, even one typed by hand, drops and adds no character, and gives a page break for each form feed, less one for each `<<`. Once a column's rows are found, its text and its guides each keep their order. | `reading.read_grid`, `column.read_pieces` | It leaves out padding, full-width spaces and marks. For a hand-typed page, it doesn't say where cells divide, which columns are guides, which word a guide belongs to, which form feed a `<<` marks, or how columns make up lines and in what order. |
-| A refusal prints nothing to standard output. A conversion that succeeds is printed whole, or else the exit code is 3. | `main` | It doesn't cover reading the options and the files, or that they reach the right conversion. |
+| Parsing or writing horizontal text drops, adds and moves no character. | `horizontal.parse`, `write_line` | Backslashes are left out here. The round trip, below, covers them. |
+| The printed grid holds the whole notice in order, with its lines and page breaks. A word and its guide are whole and side by side in one column, and a two-digit cell stays one cell. | `setting.set_grid`, src/grid.stet | That punctuation takes its vertical form is only tested. Whether cells line up on a screen depends on the font. |
+| No text or guide is printed below `--height` rows of a sheet. There's at most one more row, for `<-`. | `setting.set_grid` | |
+| No sheet has more than `--width` columns, and no empty one is added. A line of two or three columns stays on one sheet if a sheet can hold it. A break is only added after a full sheet, or to keep such a line whole. | `setting.set_grid`, `grid.sheets_of`, `sheets.size_of_first` | |
+| No column of main text begins with a character in the no-start table, or with its vertical form, whatever marks follow it. | `setting.set_grid`, `NoStart.forbids` | Such a character may still stand just below a space at the top of a column. |
+| Each column is as full as its height and the no-start table allow, without dividing a number. If every place where it could end divides one, it ends at the last of them. The width makes no difference. | `setting.set_grid`, `numbers.is_divided_at` | |
+| A number is never divided if one column can hold it and all that the no-start table keeps with it, such as a `、` after it. | `layout.number_that_fits_is_whole` | A number that fits by itself can still be divided, as in `1500、` at `--height 4`. |
+| If filling each column as far as it can be divides no number in a line, those are its columns. | `layout.other_lines_are_filled` | |
+| Once parsed, a line is refused for only three reasons: it begins with a forbidden character, a part that can't be broken is too tall, or it holds a vertical form that would read back as something else. The refusal names that line. | `setting.set_grid` | |
+| Reading the cells of a page that `set` made gives back exactly its lines, words, guides and punctuation. | `Page.next_sheet`, `Page.read_lines`, `column.read_pieces`, `reading.turned_back` | Finding those pages, sheets and cells again in the printed text isn't proved. It's checked on every run. |
+| If `read` accepts a grid, even one typed by hand, it drops and adds no character, though it turns vertical forms back, such as `｜` to `ー`. It gives a page break for each form feed, less one for each `<<`. Within a column, the text and the guides each keep their order. | `reading.read_grid`, `column.read_pieces` | Full-width spaces, padding and marks aren't counted. How a hand-typed grid is understood is only tested: where its cells divide, which columns are guides and of which words, which form feed a `<<` marks, and how columns make up lines and in what order. |
+| A refusal prints nothing to standard output. A conversion that succeeds is printed whole, or else the exit code is 3. | `main` | |
 
 **Checked on every run:** each command reads its own output back, and stops without printing unless
 it finds the same text, guides, number cells, lines and page breaks as it found in its input. `set`
@@ -226,7 +231,7 @@ those checks reads back character for character, backslashes included, apart fro
 byte order mark. So the round trip as a whole is checked, and only the parts above are proved. That
 good input always passes the checks is only tested.
 
-**Only tested:** the rest, which includes all of the table's last column except for fonts.
+**Only tested:** the rest.
 - src/setting_model.tests compares whole grids with a separate model's, under three pairs of tables,
   with and without a width, and with numbers at every short height.
 - src/reading_model.tests types grids as people might, and compares what's read with what was meant.
