@@ -36,3 +36,56 @@ worst is first.
    its first column before `５６７８`, though one column could hold the whole number. Should those count?
 6. **A grid that's read with another punctuation table than the one that set it changes.** `スーパー`,
    set with the built-in table and read with one that lacks `ー`, is `ス\｜パ\｜`.
+
+## 2027-01-08, a second review, looking where the first didn't
+
+**Two small bugs were found,** both in reading symbols in a hand-typed grid. Neither affects a grid
+that `set` printed.
+
+### Bugs, worst first
+1. **A half-width `¥` that shares a cell with a digit changes the price, with no warning.**
+   - Input: `printf '金\n¥5\n00\n' | tategaki read`, which is 金¥500 typed in one column.
+   - Right answer: a refusal that names line 2, as there is for `$5`. README.md allows a narrow
+     character only with a space after it, and rule 6 in NOTES.md refuses what can't be converted
+     faithfully. NOTES.md excepts symbols that Japanese editors show wide, but `¥` (U+00A5) is
+     narrow there too: its East Asian Width is Na, as that of `$` is.
+   - What it did: it printed `金｜¥《5》00` and exited with 0. The main text is now ¥00, and the 5 is
+     a guide, though the grid has no guide column. `£5` does the same. The rows `金` and `¥500` read
+     as the two lines `　0` and `金｜¥《50》`, while `$500` is refused.
+2. **A grid is refused if a symbol such as the parking sign `🅿` has no space after it.**
+   - Input: `printf '🅿　秋\n有　祭\n' | tategaki read`, with U+1F17F and no variation selector.
+   - Right answer: the lines `秋祭` and `🅿有`. NOTES.md says that a symbol such as ※ or ○ is read
+     with or without its space. `🅿` has the same ambiguous width, and the grid reads with `Ⓟ`.
+   - What it did: it exited with 1, saying "a cell must hold one wide character, two digits, or a
+     narrow character and then a space". It does so for 149 enclosed letters and numbers, such as
+     `🄰` and `🅐`. Adding the space gets round it.
+
+### What was tried, on the built program
+- 10,000 random supplied punctuation tables, with chains and cycles among digits, kanji, markup and
+  the characters of marks. Each notice read back or was refused for a vertical form or its height.
+  Where it read back, each entry was also checked to take its form.
+- 10,000 realistic grids, most with one slip of an editor: a space, character or row added, lost or
+  changed. Nothing panicked, and no refusal printed anything.
+- Every double-byte character of Windows Shift JIS, and 719 symbols of ambiguous width, typed wide.
+  Grids with borders, rules, emphasis dots, and guides that are spread out, apart or on the left.
+- Links, pipes as files, a Shift JIS file name, repeated options, closed and non-blocking streams,
+  input a byte at a time, a terminal, and each command given its own output.
+- Tables of 20,000 entries, a grid of two million cells, a line over 300,000 sheets and a million
+  form feeds. None took a second. A contrived 28 KB grid, of 4,000 blank rows above 4,000 columns,
+  took 5 seconds and 2.9 GB.
+
+### For the owner to decide
+These aren't ruled out, but all except the last can mislead with no warning. The worst is first.
+
+1. **A no-start table can be lost.** With `--no-start tables/no-start.txt --no-start extra.txt`, only
+   the last counts, so `秋祭。` at `--height 2` begins a column with `︒`. So does a one-line table
+   `#％、。`, which is a comment. Should a second table, or one with no entries, be refused?
+2. **Some prices and dates are still divided,** as the ticket's rule allows. At `--height 4`,
+   `初穂料1万5千円` ends a column after `1`, `初穂料￥500` after `￥`, and `祭礼は10/15` after `10`.
+3. **The built-in no-start table lets `％`, `…` and `︕` begin a column.** At `--height 4`,
+   `割引は50％` leaves `％` alone, and `あいう……` is divided between its two `…`. Should it list them?
+4. **Rules between columns are read as guides.** The rows `神│秋│` and `楽│祭│` read as
+   `｜秋祭《││》` and `｜神楽《││》`. README.md's warning about touching columns doesn't mention rules.
+5. **`［#改ページ］`, with a half-width `#`, is set as text,** and gives no page break.
+6. **`ℓ`, `Å`, and Greek and Cyrillic letters are refused when typed wide in a grid,** as a Japanese
+   editor may show them. Should they be read as ※ is? `ℓ` could well be in a list of offerings.
