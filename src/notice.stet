@@ -2,7 +2,14 @@
 import ./glyph
 
 // A word and its pronunciation. Each is a list of glyphs.
-pub data GuidedWord { word: List<Text>, guide: List<Text> } where word.size > 0 and guide.size > 0
+pub data GuidedWord { word: List<Text>, guide: List<Text> }
+  where word.size > 0 and guide.size > 0 and not look_like_one_number(word[0], guide[0])
+
+// A word and its guide begin side by side. If both began with a digit, a grid couldn't tell them
+// from a longer number that's typed across a row.
+pub fn look_like_one_number(left: Str, right: Str) -> Bool {
+  glyph.begins_with_digit(left) and glyph.begins_with_digit(right)
+}
 
 // A guide holds no kanji, which is how a grid tells it from main text.
 pub spec fn GuidedWord.is_valid(self) -> Bool {
