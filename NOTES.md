@@ -23,11 +23,14 @@
 12. No column ends inside a number, unless rules 3 and 5 leave it nowhere else to end. A number that
     moves keeps its cells and their order.
 13. If filling each column as far as it can be divides no number in a line, those are its columns.
+14. Neither command ever gives a word and a guide that both begin with a digit.
 
 ## Other rules that a user would notice
 - Output has LF line endings, a final newline and no byte order mark, whatever the input had.
 - In a grid, the column that touches the right of a text column is a guide, and is refused if it has
   a kanji. A guide belongs to exactly the characters beside it. There's no list of names.
+- Rule 14 goes by the horizontal text, whatever the punctuation table does with digits, and counts a
+  digit that has a mark, such as a keycap. `read` names the guide's top row, even if that holds `||`.
 - Only a form feed divides a grid's pages. A blank line can't, since `set` prints blank rows inside
   a page.
 - Text that follows a line's form feeds is the new sheet's first row, with the blanks before it. If

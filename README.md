@@ -59,6 +59,10 @@ half-width marks ﾞ and ﾟ are ignored there.
 | `［＃改ページ］` on its own line | a page break |
 | `\｜`, `\《`, `\》`, `\\`, `\［＃` | those characters as text |
 
+**A word and its guide can't both begin with a digit,** `0` to `9` or `０` to `９`, since in a grid
+they'd look like one number typed across a row. Both commands refuse that, as in `｜２０年《27》`.
+`｜20日《はつか》` and `｜令和10年《2028》` are fine.
+
 **Write a price with the full-width ￥,** as in `お守り1￥500`. Japanese Windows types ¥ as a backslash,
 and to keep that you have to double it, as in `お守り1\\500`.
 
@@ -173,6 +177,11 @@ between the two.
 
 The left grid reads as `｜神楽奉納《おみくじ》`. Retyped as on the right, it's the lines `おみくじ` and
 `神楽奉納`.
+
+**What's typed across a row is taken for a word and its guide,** so type a longer number down the
+column. The rows `500`, `2027` and `１０` are refused, since a word and its guide can't both begin
+with a digit. But that rule only looks at how they begin. The row `50%` still reads as a word with a
+guide, `｜50《%》`, and the rows `金き` and `500` read as `｜金50《き0》`.
 
 **A guide that overhangs its word, or falls short, takes the wrong word,** since there's no list of
 names. Leave blanks below a short word, and put `||` below a short guide.

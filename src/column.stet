@@ -241,6 +241,14 @@ fn read_guided(rows: [Row], top: Int) -> GuidedWord {
     fail Mistake { row: top, is_in_guide: true, message: "this guide has no word to its left" }
   }
 
+  if notice.look_like_one_number(word[0], guide[0]) {
+    fail Mistake {
+      row: top,
+      is_in_guide: true,
+      message: "{notice.digits_message}. Type a longer number down the column",
+    }
+  }
+
   GuidedWord { word, guide }
 }
 

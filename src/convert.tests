@@ -301,3 +301,12 @@ test "both commands refuse a word and its guide just when both begin with a digi
     }
   }
 }
+
+test "the horizontal text decides whether a word and its guide begin with digits" {
+  punctuation = Punctuation.parse("1 A\nA 1")
+  style = Style { height: 9, punctuation, no_start: NoStart.parse("", punctuation) }
+  expect to_vertical("｜1《1》\n", style) fails Problem { line: 1, .. }
+  expect to_horizontal("A A\n", punctuation) fails Problem { line: 1, .. }
+  expect to_vertical("｜A《A》\n", style) == "1 1\n"
+  expect to_horizontal("1 1\n", punctuation) == "｜A《A》\n"
+}

@@ -185,6 +185,10 @@ fn parse_guided_word(tokens: [Token], line: Int) -> GuidedWord {
     fail Problem { line, message: "a guide can't hold a kanji, such as {kanji}" }
   }
 
+  if notice.look_like_one_number(word[0], guide[0]) {
+    fail Problem { line, message: notice.digits_message }
+  }
+
   GuidedWord { word, guide }
 }
 

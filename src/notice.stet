@@ -11,6 +11,8 @@ pub fn look_like_one_number(left: Str, right: Str) -> Bool {
   glyph.begins_with_digit(left) and glyph.begins_with_digit(right)
 }
 
+pub const digits_message = "a word and its guide can't both begin with a digit"
+
 // A guide holds no kanji, which is how a grid tells it from main text.
 pub spec fn GuidedWord.is_valid(self) -> Bool {
   every sound in @guide { not glyph.is_kanji(sound) }

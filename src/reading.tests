@@ -104,6 +104,19 @@ test "the grids that README.md warns of read as it says, before and after they'r
   expect read_text("秋\n祭\n\u{c}\n神\n楽") == "秋祭\n［＃改ページ］\n神楽\n"
 }
 
+test "the rows that README.md warns of are read as words with guides" {
+  expect read_text("金き\n500") == "｜金50《き0》\n"
+  expect read_text("50%") == "｜50《%》\n"
+  expect read_text("50\n%") == "50%\n"
+}
+
+test "a guide of digits on digits is refused where the guide begins, even above its word" {
+  expect read_text("春\n\u{c}\n金\n・1\n5 2\n・3") fails notice.Problem {
+    line: 4,
+    message: "cell 2 from the left: a word and its guide can't both begin with a digit. Type a longer number down the column",
+  }
+}
+
 fn text_or_refusal(grid: Str) -> Text {
   read_text(grid) catch problem { "line {problem.line}: {problem.message}" }
 }
