@@ -200,3 +200,11 @@ test "a word or its guide may begin with a digit if the other doesn't" with scen
     expect run_command("set", input: lines) == CommandResult { stdout: columns }
   })
 }
+
+test "a half-width yen sign that shares a cell with a digit is refused" with scenarios {
+  with_tool(() => {
+    expect run_command("read", input: "金\n{each("$", "¥")}5\n00\n") == refused(
+      "standard input: line 2: cell 1 from the left: a cell must hold one wide character, two digits, or a narrow character and then a space"
+    )
+  })
+}
