@@ -34,3 +34,43 @@ test "any two cells are two wide each, and read back side by side" {
     }
   }
 }
+
+// Takes code points as Unicode's EastAsianWidth.txt lists them, such as "00A2..00A3 00AC".
+fn characters_in(ranges: Str) -> List<Text> {
+  var characters = List<Text>()
+  for range in ranges.words() {
+    ends = range.split_text("..").map(hex => hex.parse_digits(16) else panic("expected hex"))
+    for code in ends[0]..=ends[ends.size - 1] {
+      characters.push("{Char.of(u32(code)) else panic("none of these is a surrogate")}")
+    }
+  }
+
+  characters
+}
+
+fn cells_or_refusal(row: Str) -> Text {
+  found = parse_row(row, 1) catch problem { return problem.message }
+  found.map(cell => cell.printed()).join("/")
+}
+
+// All that has the width Na or H, apart from ASCII, and ﾞ, ﾟ and U+FFA0, which can't have a cell.
+const narrow_everywhere = """
+  00A2..00A3 00A5..00A6 00AC 00AF 20A9 27E6..27ED 2985..2986 FF61..FF9D FFA1..FFBE FFC2..FFC7
+  FFCA..FFCF FFD2..FFD7 FFDA..FFDC FFE8..FFEE
+  """
+
+test "whatever is narrow even in Japanese editors is read or refused as $ is in its place" {
+  set_time_limit(120s)
+  neighbors = ["", " ", "  ", "\u{3000}", "5", "50", "祭", "※", "$", "<-", "\u{fe0e}"]
+  before = each("", "5", "祭", "※")
+  narrow_characters = characters_in(narrow_everywhere)
+  for next in neighbors {
+    for last in neighbors {
+      row = "{before}${next}{last}"
+      wanted = cells_or_refusal(row)
+      for narrow in narrow_characters {
+        expect cells_or_refusal(row.replace("$", narrow)) == wanted.replace("$", narrow)
+      }
+    }
+  }
+}
