@@ -71,3 +71,5 @@
   below it, since either may have been meant as text.
 - A symbol such as ※ or ○ is set with a space after it, as most terminals need. It's read with or
   without one, since Japanese editors show it wide.
+- A symbol that's narrow even there (its East Asian Width is Na or H), such as ¥, £ or ₩, is read or
+  refused just as `$` would be in its place.

@@ -169,11 +169,21 @@ fn first_cell(characters: [Str]) -> (Cell, Int)? {
   (try cell_of_halves(first, characters[1]), 2)
 }
 
-// Symbols such as ※ and ○ are narrow in most terminals, but wide in Japanese editors, where nobody
-// pads them. Other spaces come in pairs, so an even number after a symbol shows that it has no pad.
+// Symbols such as ※ and ○ are narrow in most terminals, but wide in Japanese editors. The unicode
+// package doesn't give the East Asian Width that tells them from other narrow symbols.
+fn may_look_wide(c: Char) -> Bool {
+  match c {
+    // Their width is Na or H, so they're narrow everywhere.
+    '¢' | '£' | '¥' | '¦' | '¬' | '¯' | '₩' | '⟦'..='⟭' | '⦅' | '⦆' => false
+    '\u{a1}'..='\u{ff60}' => not unicode.is_letter(c)
+    else => false
+  }
+}
+
+// Nobody pads a symbol that looks wide. Other spaces come in pairs, so an even number after a
+// symbol shows that it has no pad.
 fn is_typed_wide(characters: [Str]) -> Bool {
-  first = glyph.first_char(characters[0])
-  if first is not '\u{a1}'..='\u{ff60}' or unicode.is_letter(first) { return false }
+  if not may_look_wide(glyph.first_char(characters[0])) { return false }
   space_count = characters[1..].find_where(character => character != " ") else characters.size - 1
   space_count % 2 == 0
 }
