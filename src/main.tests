@@ -208,3 +208,54 @@ test "a half-width yen sign that shares a cell with a digit is refused" with sce
     )
   })
 }
+
+fn expect_refused_option(command: Str, message: Str) {
+  ran = run_command(command, input: "秋祭。\n")
+  expect ran.exit_code == 2 and ran.stdout == "" and ran.stderr.contains(message)
+}
+
+test "a second table doesn't replace the first" with scenarios {
+  with_tool(() => {
+    write_file("usual.txt", "、。\n")
+    write_file("extra.txt", "％\n")
+    write_file("stops.txt", "。 ︒\n")
+    write_file("commas.txt", "、 ︑\n")
+    expect_refused_option(
+      "set --height 2 --no-start usual.txt --no-start extra.txt",
+      "--no-start was given twice",
+    )
+    expect_refused_option(
+      "--punctuation stops.txt read --punctuation commas.txt",
+      "--punctuation was given twice",
+    )
+  })
+}
+
+test "an option that's given twice is refused, however and wherever it's written" with scenarios {
+  with_tool(() => {
+    write_file("9", "")
+    option = each("--height", "--width", "--no-start", "--punctuation")
+    command = each("set", "read")
+    (first, second) = ("{option}{each(" ", "=")}9", "{option}{each(" ", "=")}9")
+    line = each(
+      "{command} {first} {second}",
+      "{command} {first} text {second}",
+      "{first} {command} {second}",
+      "{first} {second} {command}",
+    )
+
+    // The other three are only options after `set`.
+    is_known = option == "--punctuation" or line.starts_with("set")
+    message = if is_known { "{option} was given twice" } else { "unknown option {option}" }
+    expect_refused_option(line, message)
+  })
+}
+
+test "each option may be given once, and a table may have no entries" with scenarios {
+  with_tool(() => {
+    write_file("empty", each("", "# no entries\n"))
+    line = "--punctuation empty set --height 2 --width 2 --no-start empty"
+    expect run_command(line, input: "秋祭。\n")
+      == CommandResult { stdout: "。・秋\n・・祭\n・・<-\n".replace("・", "\u{3000}") }
+  })
+}
