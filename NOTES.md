@@ -24,6 +24,7 @@
     moves keeps its cells and their order.
 13. If filling each column as far as it can be divides no number in a line, those are its columns.
 14. Neither command ever gives a word and a guide that both begin with a digit.
+15. A table that I name is never silently replaced by another.
 
 ## Other rules that a user would notice
 - Output has LF line endings, a final newline and no byte order mark, whatever the input had.

@@ -44,6 +44,9 @@ read, and with 3 if the output can't be written.
 | `--no-start FILE` | set | The characters that can't begin a column, in place of tables/no-start.txt |
 | `--punctuation FILE` | both | The vertical forms, in place of tables/punctuation.txt |
 
+An option that's given twice is refused, even with the same value. To add to a table, put all of its
+entries in one file. A table may have no entries.
+
 The two files in tables/ are built in, and show how to write your own. Read a grid with the same
 punctuation table that set it. A word processor's list works as a no-start table, since the
 half-width marks ﾞ and ﾟ are ignored there.

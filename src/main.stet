@@ -83,7 +83,7 @@ fn main() -> u8 {
     result == 3 or (result == 0 and io.printed() == text.bytes)
   }
 
-  options = cli.read<Options>("tategaki") catch e { return cli.report(e) }
+  options = cli.read<Options>("tategaki", reject_repeats: true) catch e { return cli.report(e) }
   output = converted(options) catch e {
     return match e {
       Refusal { source, problem } => report(1, "{source}: line {problem.line}: {problem.message}")
