@@ -187,3 +187,27 @@ test "sheets are filled from the columns that keep numbers whole" {
   expect set_text("案内\n初穂料1500円\n", 4, width: 3)
     == "・・・・案\n・・・・内\n<<\n\u{c}\n円・1 ・初\n・・5 ・穂\n・・0 ・料\n・・0\n・・<-・<-\n"
 }
+
+test "a phone number with a Japanese keyboard's dashes moves to the next column whole" {
+  text = """
+    お問合せ０３−１２３４−５６７８
+    お問合せ０３ー１２３４ー５６７８
+    神楽の部は午後から第１−−２
+    """
+  expect set_text(text, 12) == """
+    − ・神・０・お・０・お
+    ２・楽・３・問・３・問
+    ・・の・｜・合・− ・合
+    ・・部・１・せ・１・せ
+    ・・は・２・・・２
+    ・・午・３・・・３
+    ・・後・４・・・４
+    ・・か・｜・・・−
+    ・・ら・５・・・５
+    ・・第・６・・・６
+    ・・１・７・・・７
+    ・・− ・８・・・８
+    ・・<-・・・<-・・・<-
+
+    """
+}
