@@ -39,6 +39,18 @@ test "a number moves to the next column whole, whatever the table says of its se
   expect broken("電話は03-1234", each(6..=8), forbidden) == "電話は/03-1234"
 }
 
+test "a phone number that a column can hold is whole, with any dashes, wherever it starts" {
+  dashes = ["-", "－", "−", "ー"]
+  (area, exchange, last) = each(("03", "1234", "5678"), ("０３", "１２３４", "５６７８"))
+  phone = "{area}{each(dashes)}{exchange}{each(dashes)}{last}"
+  forbidden = each("", "ー", "-－−ー")
+  for height in 12..=14 {
+    for above in 0..=height {
+      expect broken("{"祭".repeat(above)}{phone}まで", height, forbidden).contains(phone)
+    }
+  }
+}
+
 test "a column may end just after a number, or between two" {
   expect broken("金1500円", 5) == "金1500/円"
   expect broken("9:30〜17:00", 3) == "9:30/〜/17:00"
@@ -61,6 +73,8 @@ test "a number that no column can hold begins a column, and is divided and not r
   expect broken("料金1500円", 4, forbidden: "1") == "料/金150/0円"
   expect broken("３，０００", 1) == "３/，/０/０/０"
   expect broken("１２３，４５", 3, forbidden: "，") == "１２/３，４/５"
+  expect broken("電話０３−１２３４−５６", 7) == "電話/０３−１２３４/−５６"
+  expect broken("電話０３ー１２３４ー５６", 7, forbidden: "ー") == "電話/０３ー１２３/４ー５６"
 }
 
 test "the number after one that's divided is still kept whole" {

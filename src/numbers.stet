@@ -15,7 +15,7 @@ spec fn has_digits(line: [Piece], at: Int) -> Bool {
 }
 
 spec fn has_separator(line: [Piece], at: Int) -> Bool {
-  line.get(at) is some(:plain(":" | "," | "." | "-" | "：" | "，" | "．" | "－"))
+  line.get(at) is some(:plain(":" | "," | "." | "-" | "：" | "，" | "．" | "－" | "−" | "ー"))
 }
 
 // True if a number has pieces in both line[..at] and line[at..], for claims.

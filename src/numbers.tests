@@ -19,7 +19,7 @@ test "digits of either width and two-digit cells make one number, in any mix" {
 }
 
 test "a separator is part of a number only between two digits" {
-  mark = each(":", ",", ".", "-", "：", "，", "．", "－")
+  mark = each(":", ",", ".", "-", "：", "，", "．", "－", "−", "ー")
   expect parted("03{mark}1234{mark}５") == "03{mark}1234{mark}５"
   expect parted("{mark}1{mark}") == "{mark}/1/{mark}"
   expect parted("1{mark}{mark}2") == "1/{mark}/{mark}/2"
@@ -27,8 +27,7 @@ test "a separator is part of a number only between two digits" {
 }
 
 test "anything else ends a number" {
-  other =
-    each("〜", "ー", "−", "‐", "・", "、", ";", " ", "\u{3000}", `\\`, "三", "〇", "②", "٣", "A")
+  other = each("〜", "‐", "・", "、", ";", " ", "\u{3000}", `\\`, "三", "〇", "②", "٣", "A")
   expect parted("9:30{other}17:00") == "9:30/{other}/17:00"
 }
 

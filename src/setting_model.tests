@@ -21,6 +21,8 @@ table Word     | text: Str          | cells: Str | guide: Str = "" {
   wide_digit   | "３"               | "３"
   wide_comma   | "，"               | "，"
   hyphen       | "-"                | "- "
+  minus        | "−"                | "− "
+  long_vowel   | "ー"               | "ー"
   guided_digit | "｜2《に》"        | "2 "       | "に"
   long_guide   | "｜森《もり》"     | "森,・"    | "も,り"
   short_guide  | "｜百舌鳥《もず》" | "百,舌,鳥" | "も,ず,||"
@@ -28,10 +30,10 @@ table Word     | text: Str          | cells: Str | guide: Str = "" {
 }
 
 // The cells that each pair of tables turns, and those that it keeps from the top of a column.
-table Tables | turns: Str          | forbids: Str {
-  built_in   | "「=﹁,。=︒,，=︐" | "︒,︒\u{fe00},ッ,︐,: "
-  supplied   | "→ =↓ ,。=︒,A =Ａ" | "︒,︒\u{fe00},↓ ,森,10"
-  empty      | ""                  | ""
+table Tables | turns: Str                | forbids: Str {
+  built_in   | "「=﹁,。=︒,，=︐,ー=｜" | "︒,︒\u{fe00},ッ,︐,: ,｜"
+  supplied   | "→ =↓ ,。=︒,A =Ａ"       | "︒,︒\u{fe00},↓ ,森,10"
+  empty      | ""                        | ""
 }
 
 fn Tables.style(self, height: Int) -> Style {
@@ -60,7 +62,7 @@ data Unit { rows: List<Text>, is_guided: Bool, is_forbidden: Bool, shape: Text }
 
 fn shape_of(cell: Str) -> Text {
   if cell.trim().chars.all(c => c is '0'..='9' | '０'..='９') { return "9" }
-  if ": , . - ： ， ． －".words().has(cell.trim()) { ":" } else { "x" }
+  if ": , . - ： ， ． － − ー".words().has(cell.trim()) { ":" } else { "x" }
 }
 
 fn Tables.unit(self, cells: [Str], guide: [Str]) -> Unit {
