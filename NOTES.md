@@ -1,9 +1,7 @@
 # Notes
 
 ## Open questions about the spec
-- What should happen to a number that no column can hold, by itself or with the forbidden characters
-  after it? Keeping it whole would break rule 3 or 5, so it isn't refused. It begins a column, and is
-  then divided with no warning: `金15000円` at height 4 is `金`, `1500` and `0円`.
+None.
 
 ## Rules that must always hold
 1. A notice that I set vertically reads back with the same text, guides, lines and page breaks.
@@ -41,6 +39,9 @@
 - Full-width １０ has two cells, which stay together as any number's do.
 - A column is filled as far as it can be without dividing a number. A forbidden character takes the
   character, number or guided word before it to the next column, and never hangs below the last row.
+- A number that no column can hold, by itself or with the forbidden characters after it, begins a
+  column, is divided as late as it can be, and gets no refusal or warning. `金15000円` at height 4 is
+  `金`, `1500` and `0円`.
 - A number whose first digit is in the no-start table takes what's before it to the next column too.
 - A digit or a separator that has a variation selector or another mark, such as a keycap, isn't part
   of a number. Numbers are found in the horizontal text, so the punctuation table makes no difference.

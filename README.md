@@ -90,9 +90,9 @@ column. At `--height 5`, `開始は9:30です` is
 
 - A number is a run of digits in the main text, `0` to `9` and `０` to `９` in any mix. Two-digit
   cells count, so `20\27` is one number.
-- One of `:` `,` `.` `-` `：` `，` `．` `－` is part of it if there's a digit just before and just
-  after. So `9:30`, `1.8`, `3,000` and `03-1234-5678` are each one number, whatever the no-start table
-  lists.
+- One of `:` `,` `.` `-` `：` `，` `．` `－`, `−` (U+2212) or `ー` (U+30FC) is part of it if there's a
+  digit just before and just after. So `9:30`, `1.8`, `3,000`, `03-1234-5678` and `０３ー１２３４` are
+  each one number, whatever the no-start table lists.
 - Anything else ends it. `9:30〜17:00` and `1--2` are two numbers each, and a column may end between
   `1500` and `円`.
 - Kanji numerals aren't digits, and a word with a guide is never part of a number.
@@ -101,7 +101,8 @@ A character that can't begin a column takes the whole number before it to the ne
 
 **A number that no column can hold is still divided, with no warning.** That includes one that only
 overflows with what has to stay beside it, such as `1500、` at `--height 4`. It begins a column and
-goes on in the next, so use a greater height. `read` joins a divided number as it does any text.
+is divided as late as it can be, so use a greater height. `read` joins a divided number as it does
+any text.
 
 ## Grids
 

@@ -29,7 +29,7 @@ fn kind_at(line: [Piece], at: Int) -> Kind {
   some(:plain(text)) = line.get(at) else return :other
   match text {
     "０" | "１" | "２" | "３" | "４" | "５" | "６" | "７" | "８" | "９" => :digits
-    ":" | "," | "." | "-" | "：" | "，" | "．" | "－" => :separator
+    ":" | "," | "." | "-" | "：" | "，" | "．" | "－" | "−" | "ー" => :separator
     else => if glyph.is_number(text) { :digits } else { :other }
   }
 }
