@@ -203,3 +203,8 @@ test "spaces at the ends of a grid's lines never change what's read, or why it's
     }
   }
 }
+
+test "the parking sign is read without a space after it" {
+  expect read_text("🅿・秋\n有・祭") == "秋祭\n🅿有\n"
+  expect read_text("¥ ・🄰 ・🅐・🅿・秋\n50・席・組・有・祭\n") == "秋祭\n🅿有\n🅐組\n🄰席\n¥50\n"
+}
