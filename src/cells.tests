@@ -74,3 +74,21 @@ test "whatever is narrow even in Japanese editors is read or refused as $ is in 
     }
   }
 }
+
+// All the enclosed letters and numbers that have the width A, with the others of that width in
+// their blocks of alphanumerics.
+const enclosed_ambiguous = """
+  00AE 2460..24E9 24EB..24FF 2776..277F 3248..324F 1F100..1F10A 1F110..1F12D 1F130..1F169
+  1F170..1F18D 1F18F..1F190 1F19B..1F1AC
+  """
+
+test "every enclosed letter or number of ambiguous width is one cell, with or without its space" {
+  pad = each("", " ")
+  selector = each("", "\u{fe0e}")
+  rest = each("祭", "\u{3000}祭", "  祭", "5", "50", "<-", "※", "🅿祭")
+  for character in characters_in(enclosed_ambiguous) {
+    sign = character + selector
+    expect parse_row("春{sign}{pad}{rest}", 1)
+      == [Cell.glyph("春"), Cell.glyph(sign)] + parse_row(rest, 1)
+  }
+}
