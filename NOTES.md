@@ -72,6 +72,7 @@ None.
 - `[]` is refused in a column that has text, and so is `--` without a guide just above it and just
   below it, since either may have been meant as text.
 - A symbol such as ※ or ○ is set with a space after it, as most terminals need. It's read with or
-  without one, since Japanese editors show it wide.
-- A symbol that's narrow even there (its East Asian Width is Na or H), such as ¥, £ or ₩, is read or
-  refused just as `$` would be in its place.
+  without one, since Japanese editors show it wide. So is every enclosed letter or number of
+  ambiguous width, such as Ⓟ, 🄰 or 🅿.
+- A symbol that's narrow even in Japanese editors (its East Asian Width is Na or H), such as ¥, £ or
+  ₩, is read or refused just as `$` would be in its place.

@@ -176,6 +176,9 @@ fn may_look_wide(c: Char) -> Bool {
     // Their width is Na or H, so they're narrow everywhere.
     '¢' | '£' | '¥' | '¦' | '¬' | '¯' | '₩' | '⟦'..='⟭' | '⦅' | '⦆' => false
     '\u{a1}'..='\u{ff60}' => not unicode.is_letter(c)
+    // The enclosed letters and numbers of width A beyond that range, such as 🄰, 🅐 and 🅿.
+    '\u{1f100}'..='\u{1f10a}' | '\u{1f110}'..='\u{1f12d}' | '\u{1f130}'..='\u{1f169}' => true
+    '\u{1f170}'..='\u{1f18d}' | '\u{1f18f}'..='\u{1f190}' | '\u{1f19b}'..='\u{1f1ac}' => true
     else => false
   }
 }
