@@ -244,6 +244,9 @@ those checks reads back character for character, backslashes included, apart fro
 byte order mark. So the round trip as a whole is checked, and only the parts above are proved. That
 good input always passes the checks is only tested.
 
+Each word and its guide are also checked not to both begin with a digit, by their type,
+`notice.GuidedWord`. What counts as a digit there, and the line that's named, are only tested.
+
 **Only tested:** the rest.
 - src/setting_model.tests compares whole grids with a separate model's, under three pairs of tables,
   with and without a width, and with numbers at every short height.
@@ -251,7 +254,11 @@ good input always passes the checks is only tested.
 - Each entry of the two built-in tables is tested, and so is the absence of any other character.
 - Supplied tables are tested with each kind of line ending, and with marks after their entries.
   No-start tables are tested with ﾞ and ﾟ at every place.
-- That spaces at the end of a line change nothing is tested on grids of three lines.
+- Each character that's narrow even in Japanese editors, such as `¥`, is tested to read as `$` does,
+  apart from ASCII and those that can't have a cell. Each enclosed letter or number of ambiguous
+  width, such as `🅿`, is tested with and without its space.
+- Each option is tested to be refused when it's given twice.
+ of a line change nothing is tested on grids of three lines.
 - Awkward text is set and read back byte for byte. So is each character of Unicode's planes 0, 1
   and 14, unless both commands refuse it. Each invisible character is tested to be refused, and other
   refusals are tested by examples.
