@@ -227,7 +227,7 @@ and `神楽`.
 | Parsing or writing horizontal text drops, adds and moves no character. | `horizontal.parse`, `write_line` | Backslashes are left out here. The round trip, below, covers them. |
 | The printed grid holds the whole notice in order, with its lines and page breaks. A word and its guide are whole and side by side in one column, and a two-digit cell stays one cell. | `setting.set_grid`, src/grid.stet | That punctuation takes its vertical form is only tested. Whether cells line up on a screen depends on the font. |
 | No text or guide is printed below `--height` rows of a sheet. There's at most one more row, for `<-`. | `setting.set_grid` | |
-| No sheet has more than `--width` columns, and no empty one is added. A line of two or three columns stays on one sheet if a sheet can hold it. A break is only added after a full sheet, or to keep such a line whole. | `setting.set_grid`, `grid.sheets_of`, `sheets.size_of_first` | |
+| No sheet has more than `--width` columns, and no empty one is added. A line of two or three columns stays on one sheet if a sheet can hold it. A break is only added after a full sheet, or to keep such a line whole. | `setting.set_grid`, `grid.sheets_of`, `sheet_breaks.size_of_first` | |
 | No column of main text begins with a character in the no-start table, or with its vertical form, whatever marks follow it. | `setting.set_grid`, `NoStart.forbids` | Such a character may still stand just below a space at the top of a column. |
 | Each column is as full as its height and the no-start table allow, without dividing a number. If every place where it could end divides one, it ends at the last of them. The width makes no difference. | `setting.set_grid`, `numbers.is_divided_at` | |
 | A number is never divided if one column can hold it and all that the no-start table keeps with it, such as a `、` after it. | `layout.number_that_fits_is_whole` | A number that fits by itself can still be divided, as in `1500、` at `--height 4`. |

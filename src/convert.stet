@@ -3,7 +3,7 @@
 import ./horizontal
 import ./reading
 import ./setting { Style }
-import ./sheets { Width }
+import ./sheet_breaks { Width }
 import ./tables { Punctuation }
 
 pub fn to_vertical(text: Str, style: Style, width: Width? = none) -> Text {

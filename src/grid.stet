@@ -3,7 +3,7 @@
 import ./cells { Cell }
 import ./column { Column, Row }
 import ./notice { Item }
-import ./sheets { Width }
+import ./sheet_breaks { Width }
 import ./tables { NoStart, Punctuation }
 
 // A page is a list of columns, from the right. Each of the earlier pages ends with a page break.
@@ -26,7 +26,7 @@ pub spec fn Grid.text(self, width: Width?, punctuation: Punctuation) -> [u8] {
 pub spec data Sheet { columns: List<Column>, width: Int }
 
 pub spec fn first_sheet(page: [Column], width: Width?) -> Sheet {
-  size = sheets.size_of_first(page.map(one => one.continues), width)
+  size = sheet_breaks.size_of_first(page.map(one => one.continues), width)
   Sheet { columns: page[..size], width: width else size }
 }
 

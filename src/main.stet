@@ -5,7 +5,7 @@ import system
 import ./convert
 import ./notice { Problem }
 import ./setting { Style }
-import ./sheets { Width }
+import ./sheet_breaks { Width }
 import ./tables { NoStart, Punctuation }
 
 // Converts Japanese notices between vertical columns and editable horizontal text.

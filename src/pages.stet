@@ -4,29 +4,29 @@ import ./column { Column }
 import ./glyph { Ink }
 import ./grid
 import ./notice { Block, Piece, Problem }
-import ./strips { Sheet }
+import ./strips { SheetCells }
 
 pub data Page {
   earlier: List<Column> = [],  // The columns of the sheets that are finished.
   mark_line: Int? = none,      // The line of the `<<` that ended the last of those.
-  sheet: Sheet,                // The sheet whose rows are being read.
+  open: SheetCells,            // The sheet whose rows are being read.
 } where earlier.is_empty() or mark_line is not none
 
-pub fn Page.new(top: Int) -> Page { Page { sheet: Sheet(top) } }
+pub fn Page.new(top: Int) -> Page { Page { open: SheetCells(top) } }
 
 pub spec fn Page.count_of(self, ink: Ink) -> Int {
-  strips.count_in_columns(@earlier, ink) + @sheet.count_of(ink)
+  strips.count_in_columns(@earlier, ink) + @open.count_of(ink)
 }
 
 // Ends the open sheet at an added break, and opens one whose first row is on line `top`.
 pub fn Page.next_sheet(edit self, mark_line: Int, top: Int) {
-  claim every set: grid.Sheet {
-    if (old @sheet).shows(set) and set.columns.size > 0 {
-      succeeds and @earlier == old @earlier + set.columns
+  claim every sheet: grid.Sheet {
+    if (old @open).shows(sheet) and sheet.columns.size > 0 {
+      succeeds and @earlier == old @earlier + sheet.columns
     }
   }
 
-  claim if succeeds { @sheet.top == top and @sheet.is_blank() }
+  claim if succeeds { @open.top == top and @open.is_blank() }
   claim if succeeds {
     every ink: Ink { @count_of(ink) == (old self).count_of(ink) }
   }
@@ -38,16 +38,16 @@ pub fn Page.next_sheet(edit self, mark_line: Int, top: Int) {
 
   @mark_line = mark_line
   @earlier.append(columns)
-  @sheet = Sheet(top)
+  @open = SheetCells(top)
 }
 
 pub fn Page.read_lines(self) -> List<Block> {
   // Reading a page undoes setting it.
-  claim every set: grid.Sheet {
-    if @sheet.shows(set)
-        and grid.ends_a_line(set.columns)
-        and (set.columns.size > 0 or @mark_line is none) {
-      succeeds and notice.content(result) == grid.content(@earlier + set.columns)
+  claim every sheet: grid.Sheet {
+    if @open.shows(sheet)
+        and grid.ends_a_line(sheet.columns)
+        and (sheet.columns.size > 0 or @mark_line is none) {
+      succeeds and notice.content(result) == grid.content(@earlier + sheet.columns)
     }
   }
 
@@ -78,21 +78,21 @@ pub fn Page.read_lines(self) -> List<Block> {
 }
 
 fn Page.open_columns(self, may_go_on: Bool) -> List<Column> {
-  claim every set: grid.Sheet {
-    if @sheet.shows(set)
-        and (may_go_on or grid.ends_a_line(set.columns))
-        and (set.columns.size > 0 or @mark_line is none) {
-      succeeds and result == set.columns
+  claim every sheet: grid.Sheet {
+    if @open.shows(sheet)
+        and (may_go_on or grid.ends_a_line(sheet.columns))
+        and (sheet.columns.size > 0 or @mark_line is none) {
+      succeeds and result == sheet.columns
     }
   }
 
   claim if succeeds { may_go_on or grid.ends_a_line(result) }
   claim if succeeds { result.size > 0 or @mark_line is none }
   claim if succeeds {
-    every ink: Ink { strips.count_in_columns(result, ink) == @sheet.count_of(ink) }
+    every ink: Ink { strips.count_in_columns(result, ink) == @open.count_of(ink) }
   }
 
-  var columns = @sheet.columns_from_left(may_go_on)
+  var columns = @open.columns_from_left(may_go_on)
   if columns.is_empty() and @mark_line is some(line) {
     fail Problem { line, message: "the sheet after << has no column" }
   }

@@ -58,7 +58,7 @@ pub fn read_grid(text: Str, punctuation: Punctuation) -> List<Block> {
   var open_mark: Int? = none  // The line of a `<<` whose form feed is still to come.
   spec var typed = Typed { lines: [] }
   for index, padded_row in text.lines() {
-    invariant page.sheet.has_room_for(index + 1) and 1 <= page.sheet.top <= index + 1
+    invariant page.open.has_room_for(index + 1) and 1 <= page.open.top <= index + 1
     invariant typed.lines.size == index
     invariant every at, one in typed.lines { one.is_typed_as(text.lines()[at].bytes) }
 
@@ -80,7 +80,7 @@ pub fn read_grid(text: Str, punctuation: Punctuation) -> List<Block> {
     // A form feed may have its own line, or be followed by the next sheet's first row.
     var row = whole_row
     while row.strip_prefix(cells.page_break) is some(rest) {
-      invariant page.sheet.top <= line or row.is_empty()
+      invariant page.open.top <= line or row.is_empty()
       invariant follows_form_feeds(row.bytes, whole_row.bytes)
 
       // A mark is used up by the first form feed on the next line.
@@ -100,7 +100,7 @@ pub fn read_grid(text: Str, punctuation: Punctuation) -> List<Block> {
     }
 
     found = cells.parse_row(row, line)
-    page.sheet.add_row(line, row_turned_back(found, punctuation))
+    page.open.add_row(line, row_turned_back(found, punctuation))
     proof cells.trimmed_rest(padded_row.bytes, whole_row.size - row.size)
     spec typed = Typed {
       lines: typed.lines + [TypedLine { form_feeds: whole_row.size - row.size, row: found }],

@@ -7,7 +7,7 @@ import ./grid { Grid, Sheet }
 import ./horizontal
 import ./layout { ForbiddenStart, TooTall }
 import ./notice { Block, Item, Piece, Problem }
-import ./sheets { Width }
+import ./sheet_breaks { Width }
 import ./tables { NoStart, Punctuation }
 
 // All that decides what's in a column. The width is kept apart, since it must never do so.
@@ -226,7 +226,7 @@ fn print_page(page: [Drawn], width: Width?, style: ProofOnly<Style>) -> Text {
     invariant text.bytes + grid.page_text(sources(page)[start..], width, style.punctuation)
       == grid.page_text(sources(page), width, style.punctuation)
 
-    size = sheets.next_size(continues[start..], width)
+    size = sheet_breaks.next_size(continues[start..], width)
     proof one_more_sheet(sources(page), continues, start, width, style.punctuation)
     text.add(print_sheet(page[start..start + size], width else size, style))
     start += size

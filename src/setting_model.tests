@@ -1,7 +1,7 @@
 // Compares whole grids with those of a slow model, which shares no code with the program.
 import ./convert
 import ./setting { Style }
-import ./sheets { Width }
+import ./sheet_breaks { Width }
 import ./tables { NoStart, Punctuation }
 
 // What the model knows of each word: how it's written, and the cells that it takes in a column

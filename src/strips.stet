@@ -10,47 +10,48 @@ import ./glyph { Ink }
 import ./grid
 import ./notice
 
-// `top` is the line number of the sheet's first row. A strip leaves out any padding at its foot.
-pub type Sheet { pub readonly top: Int, strips: List<List<Cell>> = [] }
+// The cells that were found on a sheet, before they're sorted into columns. `top` is the line
+// number of the sheet's first row. A strip leaves out any padding at its foot.
+pub type SheetCells { pub readonly top: Int, strips: List<List<Cell>> = [] }
   claim every strip in @strips { strip.last() is not some(:blank) }
   claim @strips.is_empty() or (@strips is [.., text, guides] and text.size > 0 and guides.size == 0)
 
-pub fn Sheet.new(top: Int) -> Sheet { Sheet { top } }
+pub fn SheetCells.new(top: Int) -> SheetCells { SheetCells { top } }
 
-spec fn Sheet.cell_at(self, strip: Int, depth: Int) -> Cell {
+spec fn SheetCells.cell_at(self, strip: Int, depth: Int) -> Cell {
   if 0 <= strip < @strips.size { @strips[strip].get(depth) else :blank } else { :blank }
 }
 
 // True if these are the cells that `setting` gives that sheet, with their punctuation turned back.
 // An empty page has no margin.
-pub spec fn Sheet.shows(self, set: grid.Sheet) -> Bool {
-  set.columns.size <= set.width
-    and (set.columns.size > 0 or set.width == 0)
-    and grid.joins_only_text(set.columns)
-    and every one in set.columns { notice.has_valid_guides(one.pieces) }
+pub spec fn SheetCells.shows(self, sheet: grid.Sheet) -> Bool {
+  sheet.columns.size <= sheet.width
+    and (sheet.columns.size > 0 or sheet.width == 0)
+    and grid.joins_only_text(sheet.columns)
+    and every one in sheet.columns { notice.has_valid_guides(one.pieces) }
     and every strip, held in @strips {
-      every depth, cell in held { cell == grid.cell_at(set, strip, depth) }
+      every depth, cell in held { cell == grid.cell_at(sheet, strip, depth) }
     }
-    and every strip in 0..2 * set.width {
-      every depth in 0..grid.row_count(set.columns) {
-        @cell_at(strip, depth) == grid.cell_at(set, strip, depth)
+    and every strip in 0..2 * sheet.width {
+      every depth in 0..grid.row_count(sheet.columns) {
+        @cell_at(strip, depth) == grid.cell_at(sheet, strip, depth)
       }
     }
 }
 
-pub spec fn Sheet.is_blank(self) -> Bool { @strips.is_empty() }
+pub spec fn SheetCells.is_blank(self) -> Bool { @strips.is_empty() }
 
-pub spec fn Sheet.has_room_for(self, line: Int) -> Bool {
+pub spec fn SheetCells.has_room_for(self, line: Int) -> Bool {
   every strip in @strips { strip.size <= line - @top }
 }
 
-pub spec fn Sheet.count_of(self, ink: Ink) -> Int { count_in(@strips, ink) }
+pub spec fn SheetCells.count_of(self, ink: Ink) -> Int { count_in(@strips, ink) }
 
 spec fn count_in(strips: [List<Cell>], ink: Ink) -> Int {
   strips.sum(strip => strip.count_of(:glyph(ink)))
 }
 
-pub fn Sheet.add_row(edit self, line: Int, row: [Cell]) {
+pub fn SheetCells.add_row(edit self, line: Int, row: [Cell]) {
   proved require @has_room_for(line), @top <= line or row.is_empty()
 
   claim @has_room_for(line + 1) and @top == old @top
@@ -67,7 +68,7 @@ pub fn Sheet.add_row(edit self, line: Int, row: [Cell]) {
 }
 
 // True if this sheet is `before`, apart from having the row's cells at that depth.
-pub spec fn Sheet.is_after(self, before: Sheet, row_depth: Int, row: [Cell]) -> Bool {
+pub spec fn SheetCells.is_after(self, before: SheetCells, row_depth: Int, row: [Cell]) -> Bool {
   every strip: Size {
     every depth: Size {
       @cell_at(strip, depth)
@@ -80,7 +81,7 @@ pub spec fn Sheet.is_after(self, before: Sheet, row_depth: Int, row: [Cell]) -> 
   }
 }
 
-fn Sheet.put(edit self, index: Size, row_depth: Size, cell: Cell) {
+fn SheetCells.put(edit self, index: Size, row_depth: Size, cell: Cell) {
   proved require cell is not :blank, index >= @strips.size or @strips[index].size <= row_depth
 
   claim @top == old @top and @strips.size == max(old @strips.size, index + 2)
@@ -100,10 +101,10 @@ fn Sheet.put(edit self, index: Size, row_depth: Size, cell: Cell) {
 }
 
 // `may_go_on` is true before an added break, where the leftmost column may have `<-`.
-pub fn Sheet.columns_from_left(self, may_go_on: Bool) -> List<Column> {
-  claim every set: grid.Sheet {
-    if @shows(set) and (may_go_on or grid.ends_a_line(set.columns)) {
-      succeeds and result == set.columns.reversed()
+pub fn SheetCells.columns_from_left(self, may_go_on: Bool) -> List<Column> {
+  claim every sheet: grid.Sheet {
+    if @shows(sheet) and (may_go_on or grid.ends_a_line(sheet.columns)) {
+      succeeds and result == sheet.columns.reversed()
     }
   }
 
@@ -113,17 +114,17 @@ pub fn Sheet.columns_from_left(self, may_go_on: Bool) -> List<Column> {
   }
 
   var columns = List<Column>(), index = 0, gap = 0
-  prove every set: grid.Sheet {
-    if @shows(set) { @has_strips_for(set) }
+  prove every sheet: grid.Sheet {
+    if @shows(sheet) { @has_strips_for(sheet) }
   } by {
-    strips_for(self, set)
+    strips_for(self, sheet)
   }
 
   while index < @strips.size {
     invariant 0 <= gap <= index <= @strips.size
 
-    invariant every set: grid.Sheet {
-      if @shows(set) { is_read_up_to(set, columns, index, gap) }
+    invariant every sheet: grid.Sheet {
+      if @shows(sheet) { is_read_up_to(sheet, columns, index, gap) }
     }
 
     if @strips[index].is_empty() {
@@ -155,12 +156,12 @@ pub fn Sheet.columns_from_left(self, may_go_on: Bool) -> List<Column> {
   columns
 }
 
-fn Sheet.read_column(self, index: Int) -> Column {
+fn SheetCells.read_column(self, index: Int) -> Column {
   require 0 <= index < @strips.size - 1, @strips[index].size > 0
 
-  claim every set: grid.Sheet {
-    if @shows(set) and index % 2 == 0 {
-      succeeds and set.columns.get(set.width - 1 - index / 2) == result
+  claim every sheet: grid.Sheet {
+    if @shows(sheet) and index % 2 == 0 {
+      succeeds and sheet.columns.get(sheet.width - 1 - index / 2) == result
     }
   }
 
@@ -173,10 +174,12 @@ fn Sheet.read_column(self, index: Int) -> Column {
   rows = @rows_at(index)
   body = without_foot(rows)
   continues = ends_with_mark(rows, :continues)
-  prove every set: grid.Sheet {
-    if @shows(set) and index % 2 == 0 { is_column(body, continues, set, set.width - 1 - index / 2) }
+  prove every sheet: grid.Sheet {
+    if @shows(sheet) and index % 2 == 0 {
+      is_column(body, continues, sheet, sheet.width - 1 - index / 2)
+    }
   } by {
-    column_at(self, set, index, rows, body)
+    column_at(self, sheet, index, rows, body)
   }
 
   prove every ink: Ink {
@@ -194,7 +197,7 @@ fn Sheet.read_column(self, index: Int) -> Column {
 }
 
 // Returns a strip of text beside the strip of its guides.
-fn Sheet.rows_at(self, index: Int) -> List<Row> {
+fn SheetCells.rows_at(self, index: Int) -> List<Row> {
   require 0 <= index < @strips.size - 1
 
   claim @has_rows(index, result)

@@ -124,7 +124,7 @@ proof fn one_more_sheet(
 ) {
   require 0 <= start < page.size, continues == page.map(one => one.continues)
 
-  spec size = sheets.size_of_first(continues[start..], width)
+  spec size = sheet_breaks.size_of_first(continues[start..], width)
   claim grid.page_text(page[start..], width, punctuation)
     == grid.sheet_text(
       Sheet { columns: page[start..start + size], width: width else size },
