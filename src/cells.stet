@@ -21,11 +21,11 @@ pub spec fn Cell.glyphs(self) -> [Text] {
   if self is :glyph(text) { [text] } else { [] }
 }
 
-// A form feed, which also starts a new sheet on a printer.
-pub const page_break = "\u{c}"
+// This ends a sheet, as it does on a printer. It also ends the page, unless `<<` is just above it.
+pub const form_feed = "\u{c}"
 
 // On the line above a form feed, this says that the break was added, and isn't the notice's own.
-pub const added_mark = "<<"
+pub const added_break = "<<"
 
 const visible_wide_space = "__"
 const visible_narrow_space = ".."
@@ -44,7 +44,7 @@ pub spec fn spelling_of(cells: [Cell]) -> [u8] { cells.flat_map(cell => cell.spe
 
 pub spec fn trimmed(row: [u8]) -> [u8] {
   claim result.is_prefix_of(row)
-  claim if row.first() == page_break[0] { result.size > 0 }
+  claim if row.first() == form_feed[0] { result.size > 0 }
   decreases row.size
 
   if row.ends_with(" ".bytes) { return trimmed(row[..row.size - 1]) }

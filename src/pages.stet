@@ -7,10 +7,10 @@ import ./notice { Block, Piece, Problem }
 import ./strips { SheetCells }
 
 pub data Page {
-  earlier: List<Column> = [],  // The columns of the sheets that are finished.
-  mark_line: Int? = none,      // The line of the `<<` that ended the last of those.
-  open: SheetCells,            // The sheet whose rows are being read.
-} where earlier.is_empty() or mark_line is not none
+  earlier: List<Column> = [],     // The columns of the sheets that are finished.
+  added_break_line: Int? = none,  // The line of the `<<` that ended the last of those.
+  open: SheetCells,               // The sheet whose rows are being read.
+} where earlier.is_empty() or added_break_line is not none
 
 pub fn Page.new(top: Int) -> Page { Page { open: SheetCells(top) } }
 
@@ -19,7 +19,7 @@ pub spec fn Page.count_of(self, ink: Ink) -> Int {
 }
 
 // Ends the open sheet at an added break, and opens one whose first row is on line `top`.
-pub fn Page.next_sheet(edit self, mark_line: Int, top: Int) {
+pub fn Page.next_sheet(edit self, added_break_line: Int, top: Int) {
   claim every sheet: grid.Sheet {
     if (old @open).shows(sheet) and sheet.columns.size > 0 {
       succeeds and @earlier == old @earlier + sheet.columns
@@ -33,10 +33,10 @@ pub fn Page.next_sheet(edit self, mark_line: Int, top: Int) {
 
   columns = @open_columns(may_go_on: true)
   if columns.is_empty() {
-    fail Problem { line: mark_line, message: "the sheet before << has no column" }
+    fail Problem { line: added_break_line, message: "the sheet before << has no column" }
   }
 
-  @mark_line = mark_line
+  @added_break_line = added_break_line
   @earlier.append(columns)
   @open = SheetCells(top)
 }
@@ -46,7 +46,7 @@ pub fn Page.read_lines(self) -> List<Block> {
   claim every sheet: grid.Sheet {
     if @open.shows(sheet)
         and grid.ends_a_line(sheet.columns)
-        and (sheet.columns.size > 0 or @mark_line is none) {
+        and (sheet.columns.size > 0 or @added_break_line is none) {
       succeeds and notice.content(result) == grid.content(@earlier + sheet.columns)
     }
   }
@@ -81,19 +81,19 @@ fn Page.open_columns(self, may_go_on: Bool) -> List<Column> {
   claim every sheet: grid.Sheet {
     if @open.shows(sheet)
         and (may_go_on or grid.ends_a_line(sheet.columns))
-        and (sheet.columns.size > 0 or @mark_line is none) {
+        and (sheet.columns.size > 0 or @added_break_line is none) {
       succeeds and result == sheet.columns
     }
   }
 
   claim if succeeds { may_go_on or grid.ends_a_line(result) }
-  claim if succeeds { result.size > 0 or @mark_line is none }
+  claim if succeeds { result.size > 0 or @added_break_line is none }
   claim if succeeds {
     every ink: Ink { strips.count_in_columns(result, ink) == @open.count_of(ink) }
   }
 
   var columns = @open.columns_from_left(may_go_on)
-  if columns.is_empty() and @mark_line is some(line) {
+  if columns.is_empty() and @added_break_line is some(line) {
     fail Problem { line, message: "the sheet after << has no column" }
   }
 

@@ -7,21 +7,21 @@ import ./pages { Page }
 import ./tables { Punctuation }
 
 // A line of a grid, which is either `<<`, or any form feeds and then a row of cells.
-pub spec data TypedLine { is_mark: Bool = false, form_feeds: Int = 0, row: List<Cell> = [] }
+pub spec data TypedLine { is_added_break: Bool = false, form_feeds: Int = 0, row: List<Cell> = [] }
 
 spec fn TypedLine.is_typed_as(self, line: [u8]) -> Bool {
-  if @is_mark {
-    return @form_feeds == 0 and @row.is_empty() and is_lone_mark(cells.trimmed(line))
+  if @is_added_break {
+    return @form_feeds == 0 and @row.is_empty() and spells_added_break(cells.trimmed(line))
   }
 
   0 <= @form_feeds <= line.size
-    and every byte in line[..@form_feeds] { byte == cells.page_break[0] }
+    and every byte in line[..@form_feeds] { byte == cells.form_feed[0] }
     and cells.spells(cells.trimmed(line[@form_feeds..]), @row)
 }
 
-spec fn is_lone_mark(row: [u8]) -> Bool {
-  row.ends_with(cells.added_mark.bytes)
-    and cells.trimmed(row[..row.size - cells.added_mark.size]).is_empty()
+spec fn spells_added_break(row: [u8]) -> Bool {
+  row.ends_with(cells.added_break.bytes)
+    and cells.trimmed(row[..row.size - cells.added_break.size]).is_empty()
 }
 
 pub spec data Typed { lines: List<TypedLine> }
@@ -34,7 +34,7 @@ spec fn Typed.count_of(self, ink: Ink, punctuation: Punctuation) -> Int {
 
 // Each `<<` cancels one form feed.
 spec fn Typed.page_breaks(self) -> Int {
-  @lines.sum(line => if line.is_mark { -1 } else { line.form_feeds })
+  @lines.sum(line => if line.is_added_break { -1 } else { line.form_feeds })
 }
 
 // True if every byte of the text is part of a cell, a form feed, a line of `<<` or the blank end of
@@ -55,7 +55,7 @@ pub fn read_grid(text: Str, punctuation: Punctuation) -> List<Block> {
   claim if succeeds { keeps_all(text, result, punctuation) }
 
   var blocks = List<Block>(), page = Page(1)
-  var open_mark: Int? = none  // The line of a `<<` whose form feed is still to come.
+  var pending_break: Int? = none  // The line of a `<<` whose form feed is still to come.
   spec var typed = Typed { lines: [] }
   for index, padded_row in text.lines() {
     invariant page.open.has_room_for(index + 1) and 1 <= page.open.top <= index + 1
@@ -63,33 +63,33 @@ pub fn read_grid(text: Str, punctuation: Punctuation) -> List<Block> {
     invariant every at, one in typed.lines { one.is_typed_as(text.lines()[at].bytes) }
 
     // All that's been read is either in the blocks or on the open page.
-    invariant has_kept(typed, 0, open_mark, blocks, page, punctuation)
+    invariant has_kept(typed, 0, pending_break, blocks, page, punctuation)
 
     line = index + 1
     whole_row = cells.trim_row(padded_row)
-    if open_mark is some(mark_line) and not whole_row.starts_with(cells.page_break) {
-      fail no_form_feed(mark_line)
+    if pending_break is some(added_break_line) and not whole_row.starts_with(cells.form_feed) {
+      fail no_form_feed(added_break_line)
     }
 
-    if is_added_mark(whole_row, line) {
-      open_mark = line
-      spec typed = Typed { lines: typed.lines + [TypedLine { is_mark: true }] }
+    if is_added_break(whole_row, line) {
+      pending_break = line
+      spec typed = Typed { lines: typed.lines + [TypedLine { is_added_break: true }] }
       continue
     }
 
     // A form feed may have its own line, or be followed by the next sheet's first row.
     var row = whole_row
-    while row.strip_prefix(cells.page_break) is some(rest) {
+    while row.strip_prefix(cells.form_feed) is some(rest) {
       invariant page.open.top <= line or row.is_empty()
       invariant follows_form_feeds(row.bytes, whole_row.bytes)
 
-      // A mark is used up by the first form feed on the next line.
-      invariant open_mark is none or row.starts_with(cells.page_break)
-      invariant has_kept(typed, whole_row.size - row.size, open_mark, blocks, page, punctuation)
+      // A `<<` is used up by the first form feed on the next line.
+      invariant pending_break is none or row.starts_with(cells.form_feed)
+      invariant has_kept(typed, whole_row.size - row.size, pending_break, blocks, page, punctuation)
 
       top = if rest.is_empty() { line + 1 } else { line }
-      if open_mark.take() is some(mark_line) {
-        page.next_sheet(mark_line, top)
+      if pending_break.take() is some(added_break_line) {
+        page.next_sheet(added_break_line, top)
       } else {
         blocks.append(page.read_lines())
         blocks.push(:page_break)
@@ -107,48 +107,48 @@ pub fn read_grid(text: Str, punctuation: Punctuation) -> List<Block> {
     }
   }
 
-  if open_mark is some(mark_line) { fail no_form_feed(mark_line) }
+  if pending_break is some(added_break_line) { fail no_form_feed(added_break_line) }
   blocks + page.read_lines()
 }
 
-// No row of cells holds `<<`, so one that has it is either the mark or a mistake. The row has to
-// be trimmed.
-fn is_added_mark(row: Str, line: Int) -> Bool {
+// No row of cells holds `<<`, so one that has it is either an added break or a mistake. The row
+// has to be trimmed.
+fn is_added_break(row: Str, line: Int) -> Bool {
   claim if succeeds and result {
-    is_lone_mark(row.bytes) and not row.starts_with(cells.page_break)
+    spells_added_break(row.bytes) and not row.starts_with(cells.form_feed)
   }
 
-  if row.strip_suffix(cells.added_mark) is some(before) and cells.trim_row(before).is_empty() {
+  if row.strip_suffix(cells.added_break) is some(before) and cells.trim_row(before).is_empty() {
     return true
   }
 
-  if row.contains(cells.added_mark) {
+  if row.contains(cells.added_break) {
     fail Problem { line, message: "<< has to be alone on its line" }
   }
 
   false
 }
 
-fn no_form_feed(mark_line: Int) -> Problem {
-  Problem { line: mark_line, message: "the line after << has to begin with a form feed" }
+fn no_form_feed(added_break_line: Int) -> Problem {
+  Problem { line: added_break_line, message: "the line after << has to begin with a form feed" }
 }
 
 spec fn follows_form_feeds(row: [u8], line: [u8]) -> Bool {
-  line.ends_with(row) and every byte in line[..line.size - row.size] { byte == cells.page_break[0] }
+  line.ends_with(row) and every byte in line[..line.size - row.size] { byte == cells.form_feed[0] }
 }
 
-// The blocks and the open page hold what's been typed, and this many more form feeds. An open mark
-// hasn't canceled one yet.
+// The blocks and the open page hold what's been typed, and this many more form feeds. A pending
+// break hasn't canceled one yet.
 spec fn has_kept(
   typed: Typed,
   form_feeds: Int,
-  open_mark: Int?,
+  pending_break: Int?,
   blocks: [Block],
   page: Page,
   punctuation: Punctuation,
 ) -> Bool {
   blocks.count(block => block is :page_break)
-      == typed.page_breaks() + form_feeds + (if open_mark is none { 0 } else { 1 })
+      == typed.page_breaks() + form_feeds + (if pending_break is none { 0 } else { 1 })
     and every ink: Ink {
       blocks.sum(block => block.count_of(ink)) + page.count_of(ink)
         == typed.count_of(ink, punctuation)

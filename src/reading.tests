@@ -180,7 +180,7 @@ table LineKind   | text: Str {
   symbol         | "※"
   visible_space  | "__"
   mark           | "・・<-"
-  added_mark     | "<<"
+  added_break    | "<<"
   out_of_line    | " 秋"
 }
 

@@ -73,13 +73,13 @@ data Page {
   left_margin: Few,
   right_margin: Few,
   bottom_margin: Few,
-  mark: Mark?,  // The break below the page is typed as an added one, if it may be.
+  added: AddedBreak?,  // The break below the page is typed as an added one, if it may be.
 }
 
 // The spaces around `<<`.
-data Mark { narrow_before: Few, wide_before: Few, narrow_after: Few, wide_after: Few }
+data AddedBreak { narrow_before: Few, wide_before: Few, narrow_after: Few, wide_after: Few }
 
-fn Mark.typed_line(self) -> Text {
+fn AddedBreak.typed_line(self) -> Text {
   before = "・".repeat(@wide_before) + " ".repeat(@narrow_before)
   "{before}<<{" ".repeat(@narrow_after)}{"・".repeat(@wide_after)}"
 }
@@ -88,14 +88,14 @@ fn Page.has_a_column(self) -> Bool {
   @columns.size > 0 or @begins_with_empty_line or @ends_with_empty_line
 }
 
-fn mark_below(pages: [Page], at: Int) -> Mark? {
+fn added_below(pages: [Page], at: Int) -> AddedBreak? {
   next = try pages.get(at + 1)
-  if pages[at].has_a_column() and next.has_a_column() { pages[at].mark } else { none }
+  if pages[at].has_a_column() and next.has_a_column() { pages[at].added } else { none }
 }
 
 // A line may go on over an added break that has text on both sides.
 fn can_run_over(pages: [Page], at: Int) -> Bool {
-  mark_below(pages, at) is not none
+  added_below(pages, at) is not none
     and not pages[at].ends_with_empty_line
     and not pages[at + 1].begins_with_empty_line
     and pages[at + 1].columns.size > 0
@@ -152,7 +152,7 @@ fn Editor.saved(self, pages: [Page]) -> Text {
   for number, page in pages {
     if number > 0 { file.add("\u{c}") }
     var lines = page.typed_lines(can_run_over(pages, number))
-    if mark_below(pages, number) is some(mark) { lines.push(mark.typed_line()) }
+    if added_below(pages, number) is some(added) { lines.push(added.typed_line()) }
     for at, typed in lines {
       var line = typed.replace("・", if @has_narrow_blanks { "  " } else { "\u{3000}" })
       while @trims_lines and (line.ends_with(" ") or line.ends_with("\u{3000}")) { _ = line.pop() }
@@ -171,7 +171,7 @@ fn Editor.saved(self, pages: [Page]) -> Text {
 fn compare(pages: [Page], editor: Editor) {
   var meant = ""
   for at, page in pages {
-    if at > 0 and mark_below(pages, at - 1) is none { meant.add("［＃改ページ］\n") }
+    if at > 0 and added_below(pages, at - 1) is none { meant.add("［＃改ページ］\n") }
     meant.add(page.meaning(can_run_over(pages, at)))
   }
 

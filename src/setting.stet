@@ -91,7 +91,7 @@ pub fn set_grid(blocks: [Block], style: Style, width: Width?) -> Text {
         proof page_keeps_rules(page, style, width)
         spec earlier = earlier + [sources(page)]
         text.add(print_page(replace(edit page, []), width, proof_only(style)))
-        text.add("{cells.page_break}\n")
+        text.add("{cells.form_feed}\n")
       }
     }
   }
@@ -230,7 +230,7 @@ fn print_page(page: [Drawn], width: Width?, style: ProofOnly<Style>) -> Text {
     proof one_more_sheet(sources(page), continues, start, width, style.punctuation)
     text.add(print_sheet(page[start..start + size], width else size, style))
     start += size
-    if start < page.size { text.add("{cells.added_mark}\n{cells.page_break}\n") }
+    if start < page.size { text.add("{cells.added_break}\n{cells.form_feed}\n") }
   }
 
   text
