@@ -1,9 +1,10 @@
 // Joins a page's sheets as they're read, and finds its lines. A page only ends at one of the
 // notice's own breaks, so a line may run over the breaks that were added between its sheets.
+import ./breaks
 import ./column { Column }
 import ./glyph { Ink }
 import ./grid
-import ./notice { Block, Piece, Problem }
+import ./notice { Block, Piece }
 import ./strips { SheetCells }
 
 pub data Page {
@@ -31,17 +32,13 @@ pub fn Page.next_sheet(edit self, added_break_line: Int, top: Int) {
     every ink: Ink { @count_of(ink) == (old self).count_of(ink) }
   }
 
-  columns = @open_columns(may_go_on: true)
-  if columns.is_empty() {
-    fail Problem { line: added_break_line, message: "the sheet before << has no column" }
-  }
-
+  columns = @open_columns(added_below: added_break_line)
   @added_break_line = added_break_line
   @earlier.append(columns)
   @open = SheetCells(top)
 }
 
-pub fn Page.read_lines(self) -> List<Block> {
+pub fn Page.read_lines(take self) -> List<Block> {
   // Reading a page undoes setting it.
   claim every sheet: grid.Sheet {
     if @open.shows(sheet)
@@ -60,8 +57,9 @@ pub fn Page.read_lines(self) -> List<Block> {
     every ink: Ink { result.sum(block => block.count_of(ink)) == @count_of(ink) }
   }
 
-  var lines = List<Block>(), pieces = List<Piece>(), columns = copy @earlier
-  columns.append(@open_columns(may_go_on: false))
+  last = @open_columns(added_below: none)
+  var lines = List<Block>(), pieces = List<Piece>(), columns = take @earlier
+  columns.append(last)
   for at, one in columns {
     invariant notice.content(lines) + notice.items_of(pieces) == grid.content(columns[..at])
     invariant pieces.is_empty() or (at > 0 and columns[at - 1].continues)
@@ -77,26 +75,24 @@ pub fn Page.read_lines(self) -> List<Block> {
   lines
 }
 
-fn Page.open_columns(self, may_go_on: Bool) -> List<Column> {
+// Finds the open sheet's columns. `added_below` is the line of the `<<` that ends it, if one does.
+fn Page.open_columns(self, added_below: Int?) -> List<Column> {
   claim every sheet: grid.Sheet {
     if @open.shows(sheet)
-        and (may_go_on or grid.ends_a_line(sheet.columns))
-        and (sheet.columns.size > 0 or @added_break_line is none) {
+        and (added_below is not none or grid.ends_a_line(sheet.columns))
+        and (sheet.columns.size > 0 or (@added_break_line is none and added_below is none)) {
       succeeds and result == sheet.columns
     }
   }
 
-  claim if succeeds { may_go_on or grid.ends_a_line(result) }
+  claim if succeeds { added_below is not none or grid.ends_a_line(result) }
   claim if succeeds { result.size > 0 or @added_break_line is none }
   claim if succeeds {
     every ink: Ink { strips.count_in_columns(result, ink) == @open.count_of(ink) }
   }
 
-  var columns = @open.columns_from_left(may_go_on)
-  if columns.is_empty() and @added_break_line is some(line) {
-    fail Problem { line, message: "the sheet after << has no column" }
-  }
-
+  var columns = @open.columns_from_left(may_go_on: added_below is not none)
+  breaks.check_sheet(columns.size, @added_break_line, added_below)
   columns.reverse()
   columns
 }

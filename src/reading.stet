@@ -1,8 +1,9 @@
 // Reads a grid, which may have been typed by hand.
+import ./breaks
 import ./cells { Cell }
 import ./glyph { Ink }
 import ./grid
-import ./notice { Block, Problem }
+import ./notice { Block }
 import ./pages { Page }
 import ./tables { Punctuation }
 
@@ -11,17 +12,12 @@ pub spec data TypedLine { is_added_break: Bool = false, form_feeds: Int = 0, row
 
 spec fn TypedLine.is_typed_as(self, line: [u8]) -> Bool {
   if @is_added_break {
-    return @form_feeds == 0 and @row.is_empty() and spells_added_break(cells.trimmed(line))
+    return @form_feeds == 0 and @row.is_empty() and breaks.spells_added_break(line)
   }
 
   0 <= @form_feeds <= line.size
     and every byte in line[..@form_feeds] { byte == cells.form_feed[0] }
     and cells.spells(cells.trimmed(line[@form_feeds..]), @row)
-}
-
-spec fn spells_added_break(row: [u8]) -> Bool {
-  row.ends_with(cells.added_break.bytes)
-    and cells.trimmed(row[..row.size - cells.added_break.size]).is_empty()
 }
 
 pub spec data Typed { lines: List<TypedLine> }
@@ -54,105 +50,59 @@ pub spec fn keeps_all(text: Str, blocks: [Block], punctuation: Punctuation) -> B
 pub fn read_grid(text: Str, punctuation: Punctuation) -> List<Block> {
   claim if succeeds { keeps_all(text, result, punctuation) }
 
+  lines = text.lines()
   var blocks = List<Block>(), page = Page(1)
-  var pending_break: Int? = none  // The line of a `<<` whose form feed is still to come.
   spec var typed = Typed { lines: [] }
-  for index, padded_row in text.lines() {
+  for index in 0..lines.size {
     invariant page.open.has_room_for(index + 1) and 1 <= page.open.top <= index + 1
-    invariant typed.lines.size == index
-    invariant every at, one in typed.lines { one.is_typed_as(text.lines()[at].bytes) }
+    invariant typed.lines.size == index and breaks.has_its_form_feed(lines, index - 1)
+    invariant every at, one in typed.lines { one.is_typed_as(lines[at].bytes) }
+    invariant has_all_ink(typed, blocks, page, punctuation)
 
-    // All that's been read is either in the blocks or on the open page.
-    invariant has_kept(typed, 0, pending_break, blocks, page, punctuation)
+    // A `<<` on the line above hasn't canceled its form feed yet.
+    invariant page_breaks_in(blocks)
+      == typed.page_breaks() + (if breaks.is_added_at(lines, index - 1) { 1 } else { 0 })
 
-    line = index + 1
-    whole_row = cells.trim_row(padded_row)
-    if pending_break is some(added_break_line) and not whole_row.starts_with(cells.form_feed) {
-      fail no_form_feed(added_break_line)
-    }
-
-    if is_added_break(whole_row, line) {
-      pending_break = line
-      spec typed = Typed { lines: typed.lines + [TypedLine { is_added_break: true }] }
-      continue
-    }
+    number = index + 1
+    line = breaks.parse_line(lines, index)
 
     // A form feed may have its own line, or be followed by the next sheet's first row.
-    var row = whole_row
-    while row.strip_prefix(cells.form_feed) is some(rest) {
-      invariant page.open.top <= line or row.is_empty()
-      invariant follows_form_feeds(row.bytes, whole_row.bytes)
-
-      // A `<<` is used up by the first form feed on the next line.
-      invariant pending_break is none or row.starts_with(cells.form_feed)
-      invariant has_kept(typed, whole_row.size - row.size, pending_break, blocks, page, punctuation)
-
-      top = if rest.is_empty() { line + 1 } else { line }
-      if pending_break.take() is some(added_break_line) {
-        page.next_sheet(added_break_line, top)
-      } else {
-        blocks.append(page.read_lines())
-        blocks.push(:page_break)
-        page = Page(top)
-      }
-
-      row = rest
+    top = if line.row.is_empty() { number + 1 } else { number }
+    if line.added_break_line is some(above) { page.next_sheet(above, top) }
+    if line.page_breaks > 0 {
+      blocks.append(page.read_lines())
+      add_page_breaks(edit blocks, line.page_breaks)
+      page = Page(top)
     }
 
-    found = cells.parse_row(row, line)
-    page.open.add_row(line, row_turned_back(found, punctuation))
-    proof cells.trimmed_rest(padded_row.bytes, whole_row.size - row.size)
-    spec typed = Typed {
-      lines: typed.lines + [TypedLine { form_feeds: whole_row.size - row.size, row: found }],
-    }
+    row = cells.parse_row(line.row, number)
+    page.open.add_row(number, row_turned_back(row, punctuation))
+    spec typed = typed.with_line(breaks.is_added_at(lines, index), line.form_feeds(), row)
   }
 
-  if pending_break is some(added_break_line) { fail no_form_feed(added_break_line) }
   blocks + page.read_lines()
 }
 
-// No row of cells holds `<<`, so one that has it is either an added break or a mistake. The row
-// has to be trimmed.
-fn is_added_break(row: Str, line: Int) -> Bool {
-  claim if succeeds and result {
-    spells_added_break(row.bytes) and not row.starts_with(cells.form_feed)
-  }
+fn add_page_breaks(edit blocks: List<Block>, count: Size) {
+  claim page_breaks_in(blocks) == page_breaks_in(old blocks) + count
+  claim every ink: Ink { ink_in(blocks, ink) == ink_in(old blocks, ink) }
 
-  if row.strip_suffix(cells.added_break) is some(before) and cells.trim_row(before).is_empty() {
-    return true
-  }
-
-  if row.contains(cells.added_break) {
-    fail Problem { line, message: "<< has to be alone on its line" }
-  }
-
-  false
+  for _ in 0..count { blocks.push(:page_break) }
 }
 
-fn no_form_feed(added_break_line: Int) -> Problem {
-  Problem { line: added_break_line, message: "the line after << has to begin with a form feed" }
+spec fn Typed.with_line(self, is_added_break: Bool, form_feeds: Int, row: [Cell]) -> Typed {
+  Typed { lines: @lines + [TypedLine { is_added_break, form_feeds, row }] }
 }
 
-spec fn follows_form_feeds(row: [u8], line: [u8]) -> Bool {
-  line.ends_with(row) and every byte in line[..line.size - row.size] { byte == cells.form_feed[0] }
-}
+spec fn page_breaks_in(blocks: [Block]) -> Int { blocks.count(block => block is :page_break) }
 
-// The blocks and the open page hold what's been typed, and this many more form feeds. A pending
-// break hasn't canceled one yet.
-spec fn has_kept(
-  typed: Typed,
-  form_feeds: Int,
-  pending_break: Int?,
-  blocks: [Block],
-  page: Page,
-  punctuation: Punctuation,
-) -> Bool {
-  blocks.count(block => block is :page_break)
-      == typed.page_breaks() + form_feeds + (if pending_break is none { 0 } else { 1 })
-    and every ink: Ink {
-      blocks.sum(block => block.count_of(ink)) + page.count_of(ink)
-        == typed.count_of(ink, punctuation)
-    }
+spec fn ink_in(blocks: [Block], ink: Ink) -> Int { blocks.sum(block => block.count_of(ink)) }
+
+// Each glyph that's been typed is either in the blocks or on the open page.
+spec fn has_all_ink(typed: Typed, blocks: [Block], page: Page, punctuation: Punctuation) -> Bool {
+  every ink: Ink {
+    ink_in(blocks, ink) + page.count_of(ink) == typed.count_of(ink, punctuation)
+  }
 }
 
 fn row_turned_back(row: [Cell], punctuation: Punctuation) -> List<Cell> {
