@@ -1,6 +1,7 @@
 // Divides a row of a grid into cells, and prints cells. Each cell is as wide as one kanji, which is
 // two half-width characters.
 import unicode
+import ./digit
 import ./glyph
 import ./notice { Problem }
 
@@ -195,7 +196,7 @@ fn cell_of_halves(left: Str, right: Str) -> Cell? {
   both = "{left}{right}"
   if both == "  " { return :blank }
   if right == " " { return :glyph(left) }
-  if glyph.is_number(both) { return :glyph(both) }
+  if digit.is_half_width(both) { return :glyph(both) }
   if both == visible_wide_space { return :glyph(glyph.wide_space) }
   if both == visible_narrow_space { return :glyph(" ") }
   :mark(try Mark.all.first_where(mark => mark.text == both))

@@ -26,16 +26,6 @@ pub fn characters_of(text: Str) -> List<Str> {
   characters
 }
 
-// Returns true for one or two ASCII digits.
-pub fn is_number(glyph: Str) -> Bool {
-  1 <= glyph.size <= 2 and glyph.bytes.all(byte => byte.is_digit())
-}
-
-// The digit may have either width, and any marks.
-pub fn begins_with_digit(glyph: Str) -> Bool {
-  glyph.bytes.decode_char(0) is some(('0'..='9' | '０'..='９', _))
-}
-
 pub fn is_kanji(glyph: Str) -> Bool { unicode.script(first_char(glyph)) == :han }
 
 pub fn first_char(glyph: Str) -> Char {

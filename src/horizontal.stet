@@ -1,5 +1,6 @@
 // The editable form of a notice. Its markup is borrowed from Aozora Bunko: ｜山田《やまだ》 is a
 // word with a guide, and a line of ［＃改ページ］ is a page break.
+import ./digit
 import ./glyph
 import ./notice { Block, GuidedWord, Piece, Problem }
 
@@ -94,11 +95,11 @@ fn tokenize(text: Str, line: Int) -> List<Token> {
     invariant letters_of(tokens) == without_backslashes(glyph.joined(characters[..at]))
 
     rest = characters[at..]
-    digit_count = rest.find_where(character => not glyph.is_number(character)) else rest.size
+    digit_count = rest.find_where(character => not digit.is_half_width(character)) else rest.size
     if digit_count > 0 {
       tokens.append(number_tokens(rest[..digit_count]))
       at += digit_count
-      if rest[digit_count..] is ["\\", next, ..] and glyph.is_number(next) { at += 1 }
+      if rest[digit_count..] is ["\\", next, ..] and digit.is_half_width(next) { at += 1 }
     } else {
       (token, length) = first_token(rest, line)
       tokens.push(token)
@@ -115,7 +116,7 @@ fn number_tokens(digits: [Str]) -> List<Token> {
   claim letters_of(result) == without_backslashes(glyph.joined(digits))
 
   if digits.size == 2 { return [:glyph(digits.join(""))] }
-  digits.map(digit => Token.glyph(digit))
+  digits.map(text => Token.glyph(text))
 }
 
 // Returns the token that the characters begin with, and how many of them it takes.
@@ -286,8 +287,8 @@ fn write_tokens(tokens: [Token]) -> Text {
   text
 }
 
-// Returns true if this number and the one before it would be parsed into other cells when written
-// together. That's always so unless they are among three or more single digits in a row.
+// Returns true if this cell of digits and the one before it would be parsed into other cells when
+// written together. That's always so unless they are among three or more single digits in a row.
 fn must_end_run_before(tokens: [Token], at: Int) -> Bool {
   before = digits_at(tokens, at - 1)
   here = digits_at(tokens, at)
@@ -296,5 +297,5 @@ fn must_end_run_before(tokens: [Token], at: Int) -> Bool {
 }
 
 fn digits_at(tokens: [Token], at: Int) -> Int {
-  if tokens.get(at) is some(:glyph(text)) and glyph.is_number(text) { text.size } else { 0 }
+  if tokens.get(at) is some(:glyph(text)) and digit.is_half_width(text) { text.size } else { 0 }
 }

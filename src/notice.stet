@@ -1,4 +1,5 @@
 // A notice's content, which is the same whether it's written across or down.
+import ./digit
 import ./glyph
 
 // A word and its pronunciation. Each is a list of glyphs.
@@ -8,7 +9,7 @@ pub data GuidedWord { word: List<Text>, guide: List<Text> }
 // A word and its guide begin side by side. If both began with a digit, a grid couldn't tell them
 // from a longer number that's typed across a row.
 pub fn look_like_one_number(left: Str, right: Str) -> Bool {
-  glyph.begins_with_digit(left) and glyph.begins_with_digit(right)
+  digit.is_any_kind(left) and digit.is_any_kind(right)
 }
 
 pub const digits_message = "a word and its guide can't both begin with a digit"

@@ -1,5 +1,5 @@
 // Finds the numbers in a line's main text, such as 1500, ３，０００, 9:30 and 03-1234-5678.
-import ./glyph
+import ./digit
 import ./notice { Piece }
 
 // True if the piece at this index is part of a number, for claims.
@@ -28,9 +28,8 @@ type Kind = digits | separator | other
 fn kind_at(line: [Piece], at: Int) -> Kind {
   some(:plain(text)) = line.get(at) else return :other
   match text {
-    "０" | "１" | "２" | "３" | "４" | "５" | "６" | "７" | "８" | "９" => :digits
     ":" | "," | "." | "-" | "：" | "，" | "．" | "－" | "−" | "ー" => :separator
-    else => if glyph.is_number(text) { :digits } else { :other }
+    else => if digit.is_unmarked(text) { :digits } else { :other }
   }
 }
 
