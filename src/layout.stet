@@ -86,10 +86,7 @@ pub fn break_line(line: [Piece], height: Int, no_start: NoStart) -> List<List<Pi
     // Where a column ends depends only on where it begins, so no later one can spoil it.
     invariant ends_well(columns, line, height, no_start)
 
-    last_end = column_end(line, start, height, no_start)
-    end = before_number(line, start, last_end, no_start)
-    proof shorter_runs_fit(line, start, last_end)
-    prove is_best_end(line, start, end, height, no_start)
+    end = column_end(line, start, height, no_start)
     proof one_more_column(columns, line, start, end, height, no_start)
     columns.push(copy line[start..end])
     start = end
@@ -106,8 +103,20 @@ pub spec fn is_too_tall(run: TooTall, line: [Piece], height: Int, no_start: NoSt
     and every at in run.start + 1..run.end { no_start.forbids(line[at].first_glyph()) }
 }
 
-// Returns the last place where the column that begins at `start` may end, even inside a number.
+// Returns where the column that begins at `start` ends.
 fn column_end(line: [Piece], start: Int, height: Int, no_start: NoStart) -> Int {
+  require 0 <= start < line.size
+
+  claim if succeeds { is_best_end(line, start, result, height, no_start) }
+  claim if fails TooTall(run) { is_too_tall(run, line, height, no_start) }
+
+  last = last_end(line, start, height, no_start)
+  proof shorter_runs_fit(line, start, last)
+  before_number(line, start, last, no_start)
+}
+
+// Returns the last place where the column that begins at `start` may end, even inside a number.
+fn last_end(line: [Piece], start: Int, height: Int, no_start: NoStart) -> Int {
   require 0 <= start < line.size
 
   claim if succeeds { is_last_end(line, start, result, height, no_start) }
