@@ -51,8 +51,15 @@ pub fn Punctuation.to_vertical(self, across: Str) -> Text? {
 
 pub fn Punctuation.to_horizontal(self, down: Str) -> Text { @horizontals.get(down) else down }
 
-// The characters that can't begin a column. The table may list one in either of its forms, and that
-// forbids both.
+// The characters that can't begin a column. This is how an entry comes to match a glyph:
+//
+// 1. The entry lists each spelling of its character (`listed_by`).
+// 2. A glyph matches if it begins with a listed spelling, or with the other form of one, whatever
+//    marks follow (`matches`).
+// 3. A glyph is forbidden if it matches as it's written, or as it will be printed (`forbids`).
+//
+// One set of all the forms wouldn't do for step 3: ｜ is the vertical form of ー, but as text it's
+// printed ￣, and is allowed.
 pub type NoStart { listed: Set<Text>, pub readonly punctuation: Punctuation }
 
 pub fn NoStart.built_in(punctuation: Punctuation) -> NoStart {
@@ -70,30 +77,59 @@ pub fn NoStart.parse(text: Str, punctuation: Punctuation) -> NoStart {
   NoStart { listed, punctuation }
 }
 
-// An entry also lists the character that's under its marks, and ゞ whether it has one code point or
-// two.
+// A file may hold a character composed, decomposed, or with marks after it.
 fn listed_by(entry: Str) -> List<Text> {
   composed = unicode.nfc(entry)
   character = composed.first_chars(1)
-  [entry, entry.first_chars(1), character, unicode.nfd(character)]
+  [
+    entry,                   // The punctuation table may give it a form only with its marks.
+    entry.first_chars(1),    // ゝ is still listed when a loose voicing mark has joined it.
+    character,               // ゞ as two code points also lists it as one.
+    unicode.nfd(character),  // ゞ as one code point also lists it as two.
+  ]
 }
 
 // No character in Unicode decomposes into more code points than this.
 const max_decomposed = 4
 
+// `other_forms` is the vertical forms if the glyph is horizontal, and the other way round.
+fn NoStart.matches(self, text: Str, other_forms: Map<Text, Text>) -> Bool {
+  claim result == any spelling: Str { is_variant(text, spelling) and @lists(spelling, other_forms) }
+
+  for count in 1..max_decomposed + 1 {
+    start = text.first_chars(count)
+    if start.size == text.size { break }
+    if @lists(start, other_forms) { return true }
+  }
+
+  @lists(text, other_forms)
+}
+
+fn NoStart.lists(self, spelling: Str, other_forms: Map<Text, Text>) -> Bool {
+  @listed.has(spelling) or (other_forms.get(spelling) is some(other) and @listed.has(other))
+}
+
+// Judges a glyph of horizontal text.
+pub fn NoStart.forbids(self, text: Str) -> Bool {
+  claim result
+    == (@forbids_across(text)
+      or (@punctuation.to_vertical(text) is some(down) and @forbids_down(down)))
+
+  // This is only for speed, and the claim shows that it changes no answer. Most glyphs have no
+  // marks and no vertical form, so both matches come down to one lookup.
+  if text.first_chars(1) == text and not @punctuation.verticals.has(text) {
+    return @listed.has(text)
+  }
+
+  if @matches(text, @punctuation.verticals) { return true }
+  printed = @punctuation.to_vertical(text) else return false
+  @matches(printed, @punctuation.horizontals)
+}
+
 // A variation selector or an accent doesn't make a glyph a different character, even if that
 // character is decomposed.
 spec fn is_variant(text: Str, character: Str) -> Bool {
   text == character or any count in 1..=max_decomposed { text.first_chars(count) == character }
-}
-
-// Returns a glyph whole, and without the marks that may follow its character.
-fn bases_of(text: Str) -> List<Str> {
-  claim every character: Str { result.has(character) == is_variant(text, character) }
-
-  var bases: List<Str> = [text]
-  for count in 1..max_decomposed + 1 { bases.push_unique(text.first_chars(count)) }
-  bases
 }
 
 // True if a glyph of horizontal text is a listed character, or the horizontal form of one.
@@ -110,32 +146,6 @@ pub spec fn NoStart.forbids_down(self, text: Str) -> Bool {
     is_variant(text, listed)
       or (@punctuation.verticals.get(listed) is some(down) and is_variant(text, down))
   }
-}
-
-// Judges a glyph of horizontal text both as it's written and as it will be printed. One set of all
-// the forms wouldn't do: ｜ is the vertical form of ー, but as text it's printed ￣, and is
-// allowed.
-pub fn NoStart.forbids(self, text: Str) -> Bool {
-  claim result
-    == (@forbids_across(text)
-      or (@punctuation.to_vertical(text) is some(down) and @forbids_down(down)))
-
-  // Most glyphs have just one form.
-  if text.first_chars(1) == text and not @punctuation.verticals.has(text) {
-    return @listed.has(text)
-  }
-
-  if bases_of(text).any(base => @lists_across(base)) { return true }
-  down = @punctuation.to_vertical(text) else return false
-  bases_of(down).any(base => @lists_down(base))
-}
-
-fn NoStart.lists_across(self, across: Str) -> Bool {
-  @listed.has(across) or (@punctuation.verticals.get(across) is some(down) and @listed.has(down))
-}
-
-fn NoStart.lists_down(self, down: Str) -> Bool {
-  @listed.has(down) or @listed.has(@punctuation.to_horizontal(down))
 }
 
 // Returns a row for each line, which is empty for a comment.

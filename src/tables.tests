@@ -93,6 +93,13 @@ test "a listed character is forbidden, however the table and the notice spell it
   }
 }
 
+test "each of the four spellings that an entry lists forbids a glyph that the others don't" {
+  punctuation = Punctuation.parse("． 。\u{fe00}")
+  (entry, written) =
+    each(("。\u{fe00}", "．"), ("ゝ\u{3099}", "ゝ"), ("ゝ\u{3099}", "ゞ"), ("ゞ", "ゝ\u{3099}"))
+  expect NoStart.parse(entry, punctuation).forbids(written)
+}
+
 test "half-width voicing marks anywhere in a no-start table don't change what it forbids" {
   punctuation = Punctuation.parse("。 ︒")
   entries: List<Text> = ["。", "･", "ﾊ", "?", "ゝ\u{3099}", "‼\u{fe0f}", "🇯🇵"]
