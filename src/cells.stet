@@ -4,6 +4,7 @@ import unicode
 import ./digit
 import ./glyph
 import ./notice { Problem }
+import ./symbol_width
 
 // A mark fills its cell with two half-width characters. The only text that does so is a number, so
 // no mark can be confused with a notice's own text.
@@ -170,24 +171,10 @@ fn first_cell(characters: [Str]) -> (Cell, Int)? {
   (try cell_of_halves(first, characters[1]), 2)
 }
 
-// Symbols such as ※ and ○ are narrow in most terminals, but wide in Japanese editors. The unicode
-// package doesn't give the East Asian Width that tells them from other narrow symbols.
-fn may_look_wide(c: Char) -> Bool {
-  match c {
-    // Their width is Na or H, so they're narrow everywhere.
-    '¢' | '£' | '¥' | '¦' | '¬' | '¯' | '₩' | '⟦'..='⟭' | '⦅' | '⦆' => false
-    '\u{a1}'..='\u{ff60}' => not unicode.is_letter(c)
-    // The enclosed letters and numbers of width A beyond that range, such as 🄰, 🅐 and 🅿.
-    '\u{1f100}'..='\u{1f10a}' | '\u{1f110}'..='\u{1f12d}' | '\u{1f130}'..='\u{1f169}' => true
-    '\u{1f170}'..='\u{1f18d}' | '\u{1f18f}'..='\u{1f190}' | '\u{1f19b}'..='\u{1f1ac}' => true
-    else => false
-  }
-}
-
 // Nobody pads a symbol that looks wide. Other spaces come in pairs, so an even number after a
 // symbol shows that it has no pad.
 fn is_typed_wide(characters: [Str]) -> Bool {
-  if not may_look_wide(glyph.first_char(characters[0])) { return false }
+  if not symbol_width.may_look_wide(glyph.first_char(characters[0])) { return false }
   space_count = characters[1..].find_where(character => character != " ") else characters.size - 1
   space_count % 2 == 0
 }
