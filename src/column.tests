@@ -1,9 +1,5 @@
+import ./helpers { pieces_of }
 import ./horizontal
-
-fn pieces_of(text: Str) -> List<Piece> {
-  [:line(pieces)] = horizontal.parse(text) else panic("expected one line")
-  pieces
-}
 
 // A picture has a column's rows from the top, with a slash between them.
 fn picture_of(rows: [Row]) -> Text {

@@ -1,11 +1,6 @@
 import unicode
+import ./helpers { any_start_style, style_of }
 import ./notice { Problem }
-import ./tables { NoStart }
-
-fn style_of(height: Int) -> Style {
-  punctuation = Punctuation.built_in()
-  Style { height, punctuation, no_start: NoStart.built_in(punctuation) }
-}
 
 // Text that could be mistaken for padding, a mark, a guide or markup. All of it can be set.
 const awkward: List<Text> = [
@@ -115,7 +110,7 @@ test "awkward text reads back with any two forms swapped" {
   text = awkward.flat_map(above => awkward.map(below => "{above}{below}\n")).join("")
   for second in awkward_forms.filter(form => form > first) {
     punctuation = Punctuation.parse("{first} {second}\n{second} {first}")
-    style = Style { height: 5, punctuation, no_start: NoStart.parse("", punctuation) }
+    style = any_start_style(5, punctuation)
     expect to_horizontal(to_vertical(text, style), punctuation) == text
   }
 }
@@ -158,7 +153,7 @@ test "any grid is read or refused, and what's read survives being set again" (ch
   grid = choices.map(choice => scraps[Int(choice) % scraps.size]).join("")
   punctuation = Punctuation.built_in()
   text = to_horizontal(grid, punctuation) catch _ { return }
-  style = Style { height: 10_000, punctuation, no_start: NoStart.parse("", punctuation) }
+  style = any_start_style(10_000, punctuation)
   expect to_horizontal(to_vertical(text, style), punctuation) == text
 }
 
@@ -210,7 +205,7 @@ test "characters that join their neighbors are refused, or else read back" {
 test "no code point is dropped: each is refused by both commands, or else kept by both" {
   set_time_limit(120s)
   punctuation = Punctuation.parse("")
-  style = Style { height: 9, punctuation, no_start: NoStart.parse("", punctuation) }
+  style = any_start_style(9, punctuation)
 
   // The other planes hold only kanji, private characters and unused codes.
   plane = each(0, 1, 14)
@@ -281,7 +276,7 @@ test "a number that's typed across a row is read whole if it fits a cell, and ot
 
 test "both commands refuse a word and its guide just when both begin with a digit" {
   punctuation = Punctuation.parse("")
-  style = Style { height: 9, punctuation, no_start: NoStart.parse("", punctuation) }
+  style = any_start_style(9, punctuation)
   digits =
     "0 1 2 3 4 5 6 7 8 9 ０ １ ２ ３ ４ ５ ６ ７ ８ ９ 20 ０\u{fe00} 1\u{fe0f}\u{20e3}".words()
       .list()
@@ -304,7 +299,7 @@ test "both commands refuse a word and its guide just when both begin with a digi
 
 test "the horizontal text decides whether a word and its guide begin with digits" {
   punctuation = Punctuation.parse("1 A\nA 1")
-  style = Style { height: 9, punctuation, no_start: NoStart.parse("", punctuation) }
+  style = any_start_style(9, punctuation)
   expect to_vertical("｜1《1》\n", style) fails Problem { line: 1, .. }
   expect to_horizontal("A A\n", punctuation) fails Problem { line: 1, .. }
   expect to_vertical("｜A《A》\n", style) == "1 1\n"

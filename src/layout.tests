@@ -1,9 +1,10 @@
+import ./helpers { pieces_of }
 import ./horizontal
 import ./tables
 
 // Returns the line's columns as horizontal text, with a slash between them.
 fn broken(text: Str, height: Int, forbidden: Str = "、。」ッ") -> Text {
-  [:line(line)] = horizontal.parse(text) else panic("expected one line")
+  line = pieces_of(text)
   no_start = NoStart.parse(forbidden, tables.Punctuation.parse(""))
   columns = break_line(line, height, no_start)
   columns.map(pieces => horizontal.write_line(pieces)).join("/")

@@ -1,5 +1,6 @@
 // These tests run the real main on a simulated machine.
 import server/scenarios { CommandResult, run_command, write_file }
+import ./helpers { with_blanks }
 
 const text = "｜森《もり》様。\n［＃改ページ］\n10時\n"
 const grid = "森も\n\u{3000}り\n様\n︒\n\u{c}\n10\n時\n"
@@ -126,9 +127,8 @@ test "a backslash that wouldn't be read back is refused" with scenarios {
 test "a backslash that's read back is accepted" with scenarios {
   with_tool(() => {
     lines = "1\\\\500\n20\\27\n1\\2\n10\\500\n\\［＃\n"
-    columns = "﹇・10・1 ・20・1\n＃・5 ・2 ・27・\\\n・・0 ・・・・・5\n・・0 ・・・・・0\n・・・・・・・・0\n".replace(
-      "・",
-      "\u{3000}",
+    columns = with_blanks(
+      "﹇・10・1 ・20・1\n＃・5 ・2 ・27・\\\n・・0 ・・・・・5\n・・0 ・・・・・0\n・・・・・・・・0\n"
     )
     expect run_command("set", input: lines) == CommandResult { stdout: columns }
     expect run_command("read", input: columns) == CommandResult { stdout: lines }
@@ -141,7 +141,7 @@ test "a word processor's no-start list works as pasted" with scenarios {
       "!%),.:;?]}¢°’”‰′\u{2033}℃、。々〉》」』】〕゛゜ゝゞ・ヽヾ！％），．：；？］\u{ff5d}｡｣､･ﾞﾟ￠"
     write_file("starts", "{list}\n")
     expect run_command("set --height 2 --no-start starts", input: "秋祭･神楽\n")
-      == CommandResult { stdout: "神・祭・秋\n楽・･\n・・<-・<-\n".replace("・", "\u{3000}") }
+      == CommandResult { stdout: with_blanks("神・祭・秋\n楽・･\n・・<-・<-\n") }
   })
 }
 
@@ -149,7 +149,7 @@ test "loose half-width voicing marks in a no-start list forbid nothing" with sce
   with_tool(() => {
     write_file("starts", "ﾞ 。\nﾟﾞ\n")
     expect run_command("set --height 2 --no-start starts", input: "秋祭ｶﾞ楽。\n")
-      == CommandResult { stdout: "楽・ｶﾞ・秋\n︒・・・祭\n・・<-・<-\n".replace("・", "\u{3000}") }
+      == CommandResult { stdout: with_blanks("楽・ｶﾞ・秋\n︒・・・祭\n・・<-・<-\n") }
   })
 }
 
@@ -166,13 +166,13 @@ test "a time is kept whole by a no-start table that doesn't list its colon" with
   with_tool(() => {
     write_file("stops.txt", "。\n")
     expect run_command("set --height 4 --no-start stops.txt", input: "朝は9:30\n")
-      == CommandResult { stdout: "9 ・朝\n: ・は\n30\n・・<-\n".replace("・", "\u{3000}") }
+      == CommandResult { stdout: with_blanks("9 ・朝\n: ・は\n30\n・・<-\n") }
   })
 }
 
 test "an old grid with a divided number reads as before" with scenarios {
   with_tool(() => {
-    divided = "30・開\nで・始\nす・は\n・・9\n・・:\n・・<-\n".replace("・", "\u{3000}")
+    divided = with_blanks("30・開\nで・始\nす・は\n・・9\n・・:\n・・<-\n")
     expect run_command("read", input: divided) == CommandResult { stdout: "開始は9:30です\n" }
   })
 }
@@ -256,6 +256,6 @@ test "each option may be given once, and a table may have no entries" with scena
     write_file("empty", each("", "# no entries\n"))
     line = "--punctuation empty set --height 2 --width 2 --no-start empty"
     expect run_command(line, input: "秋祭。\n")
-      == CommandResult { stdout: "。・秋\n・・祭\n・・<-\n".replace("・", "\u{3000}") }
+      == CommandResult { stdout: with_blanks("。・秋\n・・祭\n・・<-\n") }
   })
 }

@@ -1,8 +1,9 @@
+import ./helpers { pieces_of }
 import ./horizontal
 
 // Returns the line as horizontal text, with a slash wherever a break would divide no number.
 fn parted(text: Str) -> Text {
-  [:line(line)] = horizontal.parse(text) else panic("expected one line")
+  line = pieces_of(text)
   var parts = List<Text>(), start = 0
   for end in 1..=line.size {
     if is_divided_at(line, end) { continue }

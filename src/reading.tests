@@ -1,9 +1,8 @@
+import ./helpers { with_blanks }
 import ./horizontal
 
-// Takes each ・ for a blank cell, so that it can be seen here.
-fn read_text(grid: Str) -> Text {
-  punctuation = Punctuation.built_in()
-  horizontal.write(read_grid(grid.replace("・", "\u{3000}"), punctuation))
+fn read_text(drawing: Str) -> Text {
+  horizontal.write(read_grid(with_blanks(drawing), Punctuation.built_in()))
 }
 
 test "guides are told from the main text, and attached to their words" {

@@ -1,9 +1,7 @@
-// Shows each blank cell as ・, so that it can be seen here.
+import ./helpers { style_of, with_dots }
+
 fn set_text(text: Str, height: Int, width: Width? = none) -> Text {
-  punctuation = Punctuation.built_in()
-  no_start = NoStart.built_in(punctuation)
-  set_grid(horizontal.parse(text), Style { height, punctuation, no_start }, width)
-    .replace("\u{3000}", "・")
+  with_dots(set_grid(horizontal.parse(text), style_of(height), width))
 }
 
 test "columns run from right to left, with guides on their right" {

@@ -1,0 +1,26 @@
+// Helpers that several test files share. The two models use none of them.
+import ./horizontal
+import ./notice { Piece }
+import ./setting { Style }
+import ./tables { NoStart, Punctuation }
+
+// A blank cell is a full-width space, which can't be seen or counted here. So tests draw one as ・,
+// and these turn such a drawing into the real grid, and back.
+pub fn with_blanks(drawing: Str) -> Text { drawing.replace("・", "\u{3000}") }
+pub fn with_dots(grid: Str) -> Text { grid.replace("\u{3000}", "・") }
+
+// Uses both of the built-in tables.
+pub fn style_of(height: Int) -> Style {
+  punctuation = Punctuation.built_in()
+  Style { height, punctuation, no_start: NoStart.built_in(punctuation) }
+}
+
+// Lets any character begin a column.
+pub fn any_start_style(height: Int, punctuation: Punctuation) -> Style {
+  Style { height, punctuation, no_start: NoStart.parse("", punctuation) }
+}
+
+pub fn pieces_of(line: Str) -> List<Piece> {
+  [:line(pieces)] = horizontal.parse(line) else panic("expected one line")
+  pieces
+}
