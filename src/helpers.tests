@@ -1,6 +1,7 @@
 // Helpers that several test files share. The two models use none of them.
 import ./horizontal
 import ./notice { Piece }
+import ./reading
 import ./setting { Style }
 import ./tables { NoStart, Punctuation }
 
@@ -23,4 +24,12 @@ pub fn any_start_style(height: Int, punctuation: Punctuation) -> Style {
 pub fn pieces_of(line: Str) -> List<Piece> {
   [:line(pieces)] = horizontal.parse(line) else panic("expected one line")
   pieces
+}
+
+pub fn read_text(drawing: Str) -> Text {
+  horizontal.write(reading.read_grid(with_blanks(drawing), Punctuation.built_in()))
+}
+
+pub fn text_or_refusal(grid: Str) -> Text {
+  read_text(grid) catch problem { "line {problem.line}: {problem.message}" }
 }

@@ -5,11 +5,11 @@ import ./helpers { with_blanks }
 const text = "｜森《もり》様。\n［＃改ページ］\n10時\n"
 const grid = "森も\n\u{3000}り\n様\n︒\n\u{c}\n10\n時\n"
 
-fn with_tool(scene: fn()) {
+pub fn with_tool(scene: fn()) {
   scenarios.run(main, autostart: false, files: [("text", text), ("grid", grid)], scene)
 }
 
-fn refused(message: Str) -> CommandResult {
+pub fn refused(message: Str) -> CommandResult {
   CommandResult { exit_code: 1, stderr: "tategaki: {message}\n" }
 }
 
@@ -53,15 +53,6 @@ test "a width that isn't a whole number from 1 to 200 exits with 2" with scenari
     width = each("0", "201", "-1", "2.5", "1e1", "３", "wide", "99999999999999999999", "")
     ran = run_command("set --width {width}", input: "秋祭\n")
     expect ran.exit_code == 2 and ran.stdout == "" and ran.stderr.contains("--width")
-  })
-}
-
-test "a misplaced << exits with 1, names its line, and prints nothing" with scenarios {
-  with_tool(() => {
-    expect run_command("read", input: "秋\n祭\n<<\n\n\u{c}\n神\n楽\n")
-      == refused("standard input: line 3: the line after << has to begin with a form feed")
-    expect run_command("read", input: "秋\n<<\n\u{c}\n\u{c}\n祭\n")
-      == refused("standard input: line 2: the sheet after << has no column")
   })
 }
 

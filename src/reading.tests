@@ -1,9 +1,4 @@
-import ./helpers { with_blanks }
-import ./horizontal
-
-fn read_text(drawing: Str) -> Text {
-  horizontal.write(read_grid(with_blanks(drawing), Punctuation.built_in()))
-}
+import ./helpers { read_text, text_or_refusal, with_blanks }
 
 test "guides are told from the main text, and attached to their words" {
   grid = """
@@ -37,21 +32,6 @@ test "a marked column goes on in the next one" {
 test "empty lines are kept" {
   expect read_text("[]・秋・・・春・[]") == "\n春\n\n秋\n\n"
   expect read_text("") == ""
-}
-
-test "a form feed breaks the page, with or without its own line" {
-  expect read_text(each("春\n\u{c}\n秋\n冬", "春\r\n\u{c}秋\r\n冬")) == "春\n［＃改ページ］\n秋冬\n"
-  expect read_text("\u{c}\u{c}\n") == "［＃改ページ］\n［＃改ページ］\n"
-}
-
-test "blanks that are all that follows a form feed don't indent the page" {
-  expect read_text("秋\n祭\n\u{c} \n神\n楽\n\u{c}・ \r\n福\n引\n")
-    == "秋祭\n［＃改ページ］\n神楽\n［＃改ページ］\n福引\n"
-}
-
-test "a page's first row is a blank line below its form feed, or text after it" {
-  expect read_text("秋\n祭\n\u{c} \n\n神\n楽\n\u{c}・・福\n餅・引\n")
-    == "秋祭\n［＃改ページ］\n\u{3000}神楽\n［＃改ページ］\n福引\n\u{3000}餅\n"
 }
 
 test "numbers keep their cells" { expect read_text("1 ・20\n2 ・27") == "20\\27\n1\\2\n" }
@@ -114,56 +94,6 @@ test "a guide of digits on digits is refused where the guide begins, even above 
     line: 4,
     message: "cell 2 from the left: a word and its guide can't both begin with a digit. Type a longer number down the column",
   }
-}
-
-fn text_or_refusal(grid: Str) -> Text {
-  read_text(grid) catch problem { "line {problem.line}: {problem.message}" }
-}
-
-test "a form feed below << gives no page break, and a marked line goes on over it" {
-  expect read_text(
-    "神か・秋\n楽ぐ・祭\n・ら\n<-\n・ << \n\u{c}・・・直・奉\n・・・会・納\n\u{c}\n協\n賛\n"
-  ) == "秋祭\n｜神楽《かぐら》奉納\n直会\n［＃改ページ］\n協賛\n"
-  expect read_text("秋\n<<\n\u{c}\n祭") == "秋\n祭\n"
-  expect read_text("春\n<-\n<<\n\u{c}夏\n<-\n<<\n\u{c}秋") == "春夏秋\n"
-}
-
-test "cells and guides that meet at an added break stay apart" {
-  expect read_text("1\n<-\n<<\n\u{c}2") == "1\\2\n"
-  expect read_text("木き\n<-\n<<\n\u{c}田た") == "｜木《き》｜田《た》\n"
-}
-
-test "[] is a column beside an added break, and a margin isn't" {
-  expect read_text("[]\n<<\n\u{c}[]") == "\n\n"
-  expect read_text("・・・・秋\n<<\n\u{c}祭・・・・") == "秋\n祭\n"
-}
-
-test "a line that goes on into [] ends there, on its own sheet or the next" {
-  expect read_text(each("[]・秋\n・・<-", "秋\n<-\n<<\n\u{c}[]")) == "秋\n"
-}
-
-test "<< is refused with anything else on its line" {
-  mark = each("<<祭", "祭<<", "<<<", "<< <<", "<-<<", "\t<<", "<<\u{c}", "\u{c}<<", "<<\u{fe00}")
-  expect text_or_refusal("秋\n<-\n{mark}\n\u{c}\n神") == "line 3: << has to be alone on its line"
-}
-
-test "<< is refused unless a form feed begins the very next line" {
-  rest = each("", "\n", "\n\n\u{c}\n神\n楽\n", "\n \u{c}\n神", "\n神\u{c}", "\n<<\n\u{c}\n神")
-  expect text_or_refusal("秋\n{each("祭", "<-")}\n<<{rest}")
-    == "line 3: the line after << has to begin with a form feed"
-}
-
-test "<< is refused beside a sheet that has no column" {
-  before = each("\n・\n", "秋\n\u{c}\n")
-  expect text_or_refusal("{before}<<\n\u{c}\n祭") == "line 3: the sheet before << has no column"
-
-  after = each("", "\n・\n", "\n\u{c}\n祭\n", "\u{c}祭", "\n<<\n\u{c}祭")
-  expect text_or_refusal("秋\n<<\n\u{c}{after}") == "line 2: the sheet after << has no column"
-}
-
-test "a line can't go on over my own break, or past the end, even after an added break" {
-  expect text_or_refusal("秋\n<-\n<<\n\u{c}\n・・祭\n・・<-{each("", "\n\u{c}\n神")}")
-    == "line 6: cell 3 from the left: <- has no column to its left"
 }
 
 // Each way in which a line of a grid may end, whether or not the grid can then be read.
