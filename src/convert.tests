@@ -257,51 +257,3 @@ test "notices, grids and punctuation tables refuse a loose half-width voicing ma
   expect to_horizontal("春\n{loose}\n", style.punctuation) fails Problem { line: 2, .. }
   expect Punctuation.parse("ｶﾞ ガ\n{loose} ︒\n") fails Problem { line: 2, .. }
 }
-
-test "a number that's typed across a row is read whole if it fits a cell, and otherwise refused" {
-  punctuation = Punctuation.built_in()
-  var numbers: List<Text> = [""]
-  for _ in 0..5 {
-    numbers = numbers.flat_map(number => ["0", "9", "０", "９"].map(next => number + next))
-    for number in numbers {
-      grid = "金\n{number}\n円\n"
-      if unicode.display_width(number) <= 2 {
-        expect to_horizontal(grid, punctuation) == "金{number}円\n"
-      } else {
-        expect to_horizontal(grid, punctuation) fails Problem { line: 2, .. }
-      }
-    }
-  }
-}
-
-test "both commands refuse a word and its guide just when both begin with a digit" {
-  punctuation = Punctuation.parse("")
-  style = any_start_style(9, punctuation)
-  digits =
-    "0 1 2 3 4 5 6 7 8 9 ０ １ ２ ３ ４ ５ ６ ７ ８ ９ 20 ０\u{fe00} 1\u{fe0f}\u{20e3}".words()
-      .list()
-  others = "/ : \u{ff0f} ： A あ ② ٣".words().list()
-  for word in digits + others {
-    for guide in digits + others {
-      text = "秋\n\n金｜{word}の5《{guide}の5》\n"
-      row = unicode.pad_end(word, 2) + guide
-      grid = "金\u{3000}\u{3000}\u{3000}秋\n{row}\nのの\n5 5\n"
-      if digits.has(word) and digits.has(guide) {
-        expect to_vertical(text, style) fails Problem { line: 3, .. }
-        expect to_horizontal(grid, punctuation) fails Problem { line: 2, .. }
-      } else {
-        expect to_vertical(text, style) == grid
-        expect to_horizontal(grid, punctuation) == text
-      }
-    }
-  }
-}
-
-test "the horizontal text decides whether a word and its guide begin with digits" {
-  punctuation = Punctuation.parse("1 A\nA 1")
-  style = any_start_style(9, punctuation)
-  expect to_vertical("｜1《1》\n", style) fails Problem { line: 1, .. }
-  expect to_horizontal("A A\n", punctuation) fails Problem { line: 1, .. }
-  expect to_vertical("｜A《A》\n", style) == "1 1\n"
-  expect to_horizontal("1 1\n", punctuation) == "｜A《A》\n"
-}

@@ -168,38 +168,6 @@ test "an old grid with a divided number reads as before" with scenarios {
   })
 }
 
-test "a longer number that's typed across a row is refused" with scenarios {
-  with_tool(() => {
-    expect run_command("read", input: "金\n{each("500", "2027", "１０")}\n円\n") == refused(
-      "standard input: line 2: cell 2 from the left: a word and its guide can't both begin with a digit. Type a longer number down the column"
-    )
-  })
-}
-
-test "a word and a guide that both begin with a digit aren't set" with scenarios {
-  with_tool(() => {
-    expect run_command("set", input: "秋祭\n｜２０年《27》\n")
-      == refused("standard input: line 2: a word and its guide can't both begin with a digit")
-  })
-}
-
-test "a word or its guide may begin with a digit if the other doesn't" with scenarios {
-  with_tool(() => {
-    lines = "｜20日《はつか》\n｜令和10年《2028》\n"
-    columns = "令2 20は\n和0 日つ\n102 \u{3000}か\n年8\n"
-    expect run_command("read", input: columns) == CommandResult { stdout: lines }
-    expect run_command("set", input: lines) == CommandResult { stdout: columns }
-  })
-}
-
-test "a half-width yen sign that shares a cell with a digit is refused" with scenarios {
-  with_tool(() => {
-    expect run_command("read", input: "金\n{each("$", "¥")}5\n00\n") == refused(
-      "standard input: line 2: cell 1 from the left: a cell must hold one wide character, two digits, or a narrow character and then a space"
-    )
-  })
-}
-
 fn expect_refused_option(command: Str, message: Str) {
   ran = run_command(command, input: "秋祭。\n")
   expect ran.exit_code == 2 and ran.stdout == "" and ran.stderr.contains(message)

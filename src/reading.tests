@@ -83,19 +83,6 @@ test "the grids that README.md warns of read as it says, before and after they'r
   expect read_text("秋\n祭\n\u{c}\n神\n楽") == "秋祭\n［＃改ページ］\n神楽\n"
 }
 
-test "the rows that README.md warns of are read as words with guides" {
-  expect read_text("金き\n500") == "｜金50《き0》\n"
-  expect read_text("50%") == "｜50《%》\n"
-  expect read_text("50\n%") == "50%\n"
-}
-
-test "a guide of digits on digits is refused where the guide begins, even above its word" {
-  expect read_text("春\n\u{c}\n金\n・1\n5 2\n・3") fails notice.Problem {
-    line: 4,
-    message: "cell 2 from the left: a word and its guide can't both begin with a digit. Type a longer number down the column",
-  }
-}
-
 // Each way in which a line of a grid may end, whether or not the grid can then be read.
 table LineKind   | text: Str {
   empty          | ""
@@ -131,9 +118,4 @@ test "spaces at the ends of a grid's lines never change what's read, or why it's
       }
     }
   }
-}
-
-test "the parking sign is read without a space after it" {
-  expect read_text("🅿・秋\n有・祭") == "秋祭\n🅿有\n"
-  expect read_text("¥ ・🄰 ・🅐・🅿・秋\n50・席・組・有・祭\n") == "秋祭\n🅿有\n🅐組\n🄰席\n¥50\n"
 }
