@@ -65,26 +65,6 @@ test "every two awkward texts read back, wherever a sheet ends among them" {
   }
 }
 
-test "every short line of digits and markup is refused, or else reads back byte for byte" {
-  set_time_limit(120s)
-  style = style_of(9)
-  (before, after) = each(("", ""), ("｜", "《よみ》"), ("｜札《", "》"))
-  var texts: List<Text> = [""]
-  for _ in 0..5 {
-    texts =
-      texts.flat_map(text => ["1", "\\", "｜", "《", "》", "［", "＃"].map(next => text + next))
-    for text in texts {
-      notice = "秋\n{before}{text}{after}\n"
-      grid = to_vertical(notice, style) catch problem {
-        expect problem.line == 2
-        continue
-      }
-
-      expect to_horizontal(grid, style.punctuation) == notice
-    }
-  }
-}
-
 // A supplied table may turn any of these into any other.
 const awkward_forms: List<Text> = [
   "1",

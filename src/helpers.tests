@@ -3,6 +3,7 @@ import ./horizontal
 import ./notice { Piece }
 import ./reading
 import ./setting { Style }
+import ./sheet_breaks { Width }
 import ./tables { NoStart, Punctuation }
 
 // A blank cell is a full-width space, which can't be seen or counted here. So tests draw one as ・,
@@ -24,6 +25,10 @@ pub fn any_start_style(height: Int, punctuation: Punctuation) -> Style {
 pub fn pieces_of(line: Str) -> List<Piece> {
   [:line(pieces)] = horizontal.parse(line) else panic("expected one line")
   pieces
+}
+
+pub fn set_text(text: Str, height: Int, width: Width? = none) -> Text {
+  with_dots(setting.set_grid(horizontal.parse(text), style_of(height), width))
 }
 
 pub fn read_text(drawing: Str) -> Text {

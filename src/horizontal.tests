@@ -1,3 +1,10 @@
+import server/scenarios { CommandResult, run_command }
+import ./convert { to_horizontal, to_vertical }
+import ./helpers { style_of, with_blanks }
+import ./main { refused, with_tool }
+
+// ## Lines and markup
+
 test "a guide is attached to the word that ｜ starts" {
   name = GuidedWord { word: ["森"], guide: ["も", "り"] }
   expect parse("司｜森《もり》様\n") == [:line([:plain("司"), :guided(name), :plain("様")])]
@@ -43,6 +50,8 @@ test "other mistakes are refused" {
   }
 }
 
+// ## Two-digit cells and backslashes
+
 fn plain_line(glyphs: [Str]) -> List<Block> { [:line(glyphs.map(text => Piece.plain(text)))] }
 
 test "exactly two digits share a cell" {
@@ -60,9 +69,49 @@ test "a backslash divides digits only where they need it" {
   expect write(plain_line(["1", "2", "3", "45"])) == "123\\45\n"
 }
 
+test "a backslash that's read back is accepted" with scenarios {
+  with_tool(() => {
+    lines = "1\\\\500\n20\\27\n1\\2\n10\\500\n\\［＃\n"
+    columns = with_blanks(
+      "﹇・10・1 ・20・1\n＃・5 ・2 ・27・\\\n・・0 ・・・・・5\n・・0 ・・・・・0\n・・・・・・・・0\n"
+    )
+    expect run_command("set", input: lines) == CommandResult { stdout: columns }
+    expect run_command("read", input: columns) == CommandResult { stdout: lines }
+  })
+}
+
+test "a backslash that wouldn't be read back is refused" with scenarios {
+  with_tool(() => {
+    line = each(`お守り1\500`, `1\2\3`, `\［注］`, `｜1\500《ねだん》`, `｜札《1\2\3》`, `\500`)
+    expect run_command("set", input: "秋祭\n{line}\n") == refused(
+      `standard input: line 2: a backslash wouldn't read back. Remove the backslash, or write \\ or ￥`
+    )
+  })
+}
+
 test "every way to put digits in five cells is kept" {
   line = plain_line(List.filled_by(5, _ => each("1", "23", "日", "\\")))
   expect parse(write(line)) == line
+}
+
+test "every short line of digits and markup is refused, or else reads back byte for byte" {
+  set_time_limit(120s)
+  style = style_of(9)
+  (before, after) = each(("", ""), ("｜", "《よみ》"), ("｜札《", "》"))
+  var texts: List<Text> = [""]
+  for _ in 0..5 {
+    texts =
+      texts.flat_map(text => ["1", "\\", "｜", "《", "》", "［", "＃"].map(next => text + next))
+    for text in texts {
+      notice = "秋\n{before}{text}{after}\n"
+      grid = to_vertical(notice, style) catch problem {
+        expect problem.line == 2
+        continue
+      }
+
+      expect to_horizontal(grid, style.punctuation) == notice
+    }
+  }
 }
 
 // The claims on parsing don't say which digits share a cell, or which backslashes are needed.

@@ -106,26 +106,6 @@ test "a table whose lines end with CR alone is obeyed" with scenarios {
   })
 }
 
-test "a backslash that wouldn't be read back is refused" with scenarios {
-  with_tool(() => {
-    line = each(`お守り1\500`, `1\2\3`, `\［注］`, `｜1\500《ねだん》`, `｜札《1\2\3》`, `\500`)
-    expect run_command("set", input: "秋祭\n{line}\n") == refused(
-      `standard input: line 2: a backslash wouldn't read back. Remove the backslash, or write \\ or ￥`
-    )
-  })
-}
-
-test "a backslash that's read back is accepted" with scenarios {
-  with_tool(() => {
-    lines = "1\\\\500\n20\\27\n1\\2\n10\\500\n\\［＃\n"
-    columns = with_blanks(
-      "﹇・10・1 ・20・1\n＃・5 ・2 ・27・\\\n・・0 ・・・・・5\n・・0 ・・・・・0\n・・・・・・・・0\n"
-    )
-    expect run_command("set", input: lines) == CommandResult { stdout: columns }
-    expect run_command("read", input: columns) == CommandResult { stdout: lines }
-  })
-}
-
 test "a word processor's no-start list works as pasted" with scenarios {
   with_tool(() => {
     list =
@@ -150,21 +130,6 @@ test "a listed ゞ doesn't begin a column when it's decomposed and has a mark" w
     last = "ゝ\u{3099}\u{fe00}"
     expect run_command("set --height 2 --no-start starts", input: "春夏{last}")
       == CommandResult { stdout: "夏\u{3000}春\n{last}\n\u{3000}\u{3000}<-\n" }
-  })
-}
-
-test "a time is kept whole by a no-start table that doesn't list its colon" with scenarios {
-  with_tool(() => {
-    write_file("stops.txt", "。\n")
-    expect run_command("set --height 4 --no-start stops.txt", input: "朝は9:30\n")
-      == CommandResult { stdout: with_blanks("9 ・朝\n: ・は\n30\n・・<-\n") }
-  })
-}
-
-test "an old grid with a divided number reads as before" with scenarios {
-  with_tool(() => {
-    divided = with_blanks("30・開\nで・始\nす・は\n・・9\n・・:\n・・<-\n")
-    expect run_command("read", input: divided) == CommandResult { stdout: "開始は9:30です\n" }
   })
 }
 

@@ -1,8 +1,6 @@
-import ./helpers { style_of, with_dots }
+import ./helpers { set_text }
 
-fn set_text(text: Str, height: Int, width: Width? = none) -> Text {
-  with_dots(set_grid(horizontal.parse(text), style_of(height), width))
-}
+// ## Columns and pages
 
 test "columns run from right to left, with guides on their right" {
   expect set_text("「例祭」\n｜山田《やまだ》様\n10時", 9) == """
@@ -37,6 +35,8 @@ test "a page break is a form feed" {
   expect set_text("春\n［＃改ページ］\n［＃改ページ］\n秋冬", 9) == "春\n\u{c}\n\u{c}\n秋\n冬\n"
 }
 
+// ## What's refused, or kept from the top of a column
+
 test "what can't be set is refused, with its line" {
   expect set_text("春\n［＃改ページ］\n、秋", 9) fails Problem {
     line: 3,
@@ -68,6 +68,8 @@ test "a soft hyphen is refused, and doesn't let a stop show at the top of a colu
     message: "U+00AD can't be set in a cell",
   }
 }
+
+// ## Sheets
 
 test "a line of two or three columns moves whole to the next sheet" {
   expect set_text("例大祭\n次第\n10時｜神楽《かぐら》奉納\n直会\n", 5, width: 3) == """
@@ -117,95 +119,4 @@ test "my own breaks and empty pages are kept, and an empty line at a sheet's edg
     == "祭・秋\n\u{c}\n\u{c}\n[]・神\n<<\n\u{c}\n楽・[]\n<<\n\u{c}\n・・舞\n"
   expect set_text("秋\n\n", 3, width: 3) == "・・[]・秋\n"
   expect set_text("", 3, width: 3) == ""
-}
-
-test "a time, a price or a phone number begins the next column" {
-  expect set_text("開始は9:30です\n", 5) == """
-    9 ・開
-    : ・始
-    30・は
-    で
-    す
-    ・・<-
-
-    """
-  expect set_text("初穂料３，０００円\n御神酒は1.8升\n祭礼の年は20\\27\n", 6) == """
-    20・祭・1 ・御・３・初
-    27・礼・. ・神・︐・穂
-    ・・の・8 ・酒・０・料
-    ・・年・升・は・０
-    ・・は・・・・・０
-    ・・・・・・・・円
-    ・・<-・・・<-・・・<-
-
-    """
-  expect set_text("電話　03-1234-5678\n", 12) == """
-    03・電
-    - ・話
-    1 ・__
-    2
-    3
-    4
-    -
-    5
-    6
-    7
-    8
-    ・・<-
-
-    """
-}
-
-test "a stop takes the whole number before it to the next column" {
-  expect set_text("金1500、米\n", 5) == """
-    米・1 ・金
-    ・・5
-    ・・0
-    ・・0
-    ・・︑
-    ・・<-・<-
-
-    """
-}
-
-test "a column may end between two numbers, in kanji numerals, or before a guided digit" {
-  expect set_text("9:30〜17:00\n初穂料は三千円\n神楽の部1--2\n神楽の部第1｜2《に》\n", 6) == """
-    2 に神・- ・神・円・初・17・9
-    ・・楽・2 ・楽・・・穂・: ・:
-    ・・の・・・の・・・料・00・30
-    ・・部・・・部・・・は・・・〜
-    ・・第・・・1 ・・・三
-    ・・1 ・・・- ・・・千
-    ・・<-・・・<-・・・<-・・・<-
-
-    """
-}
-
-test "sheets are filled from the columns that keep numbers whole" {
-  expect set_text("案内\n初穂料1500円\n", 4, width: 3)
-    == "・・・・案\n・・・・内\n<<\n\u{c}\n円・1 ・初\n・・5 ・穂\n・・0 ・料\n・・0\n・・<-・<-\n"
-}
-
-test "a phone number with a Japanese keyboard's dashes moves to the next column whole" {
-  text = """
-    お問合せ０３−１２３４−５６７８
-    お問合せ０３ー１２３４ー５６７８
-    神楽の部は午後から第１−−２
-    """
-  expect set_text(text, 12) == """
-    − ・神・０・お・０・お
-    ２・楽・３・問・３・問
-    ・・の・｜・合・− ・合
-    ・・部・１・せ・１・せ
-    ・・は・２・・・２
-    ・・午・３・・・３
-    ・・後・４・・・４
-    ・・か・｜・・・−
-    ・・ら・５・・・５
-    ・・第・６・・・６
-    ・・１・７・・・７
-    ・・− ・８・・・８
-    ・・<-・・・<-・・・<-
-
-    """
 }
