@@ -1,4 +1,5 @@
-// These tests run the real main on a simulated machine.
+// These tests run the real main on a simulated machine, and are about the command line itself. One
+// that runs it to show some other rule is in the file for that rule's subject.
 import server/scenarios { CommandResult, run_command, write_file }
 import ./helpers { with_blanks }
 
@@ -12,6 +13,13 @@ pub fn with_tool(scene: fn()) {
 pub fn refused(message: Str) -> CommandResult {
   CommandResult { exit_code: 1, stderr: "tategaki: {message}\n" }
 }
+
+fn expect_refused_option(command: Str, message: Str) {
+  ran = run_command(command, input: "秋祭。\n")
+  expect ran.exit_code == 2 and ran.stdout == "" and ran.stderr.contains(message)
+}
+
+// ## Commands and options
 
 test "each command takes a file or standard input" with scenarios {
   with_tool(() => {
@@ -48,14 +56,6 @@ test "a page has no limit on its columns without --width" with scenarios {
   })
 }
 
-test "a width that isn't a whole number from 1 to 200 exits with 2" with scenarios {
-  with_tool(() => {
-    width = each("0", "201", "-1", "2.5", "1e1", "３", "wide", "99999999999999999999", "")
-    ran = run_command("set --width {width}", input: "秋祭\n")
-    expect ran.exit_code == 2 and ran.stdout == "" and ran.stderr.contains("--width")
-  })
-}
-
 test "supplied tables replace the built-in ones" with scenarios {
   with_tool(() => {
     write_file("forms", "→ ↓\n")
@@ -66,6 +66,17 @@ test "supplied tables replace the built-in ones" with scenarios {
       == "夏\u{3000}︒\n秋\n\u{3000}\u{3000}<-\n"
   })
 }
+
+test "each option may be given once, and a table may have no entries" with scenarios {
+  with_tool(() => {
+    write_file("empty", each("", "# no entries\n"))
+    line = "--punctuation empty set --height 2 --width 2 --no-start empty"
+    expect run_command(line, input: "秋祭。\n")
+      == CommandResult { stdout: with_blanks("。・秋\n・・祭\n・・<-\n") }
+  })
+}
+
+// ## Refusals and their exit codes
 
 test "a mistake exits with 1, names its file and line, and prints no notice" with scenarios {
   with_tool(() => {
@@ -88,54 +99,12 @@ test "a missing file or a wrong option exits with 2" with scenarios {
   })
 }
 
-test "a character that the no-start table lists with a mark doesn't begin a column" with scenarios {
+test "a width that isn't a whole number from 1 to 200 exits with 2" with scenarios {
   with_tool(() => {
-    write_file("starts", "‼\u{fe0f}\nｯｰﾞ\nゕゖ\u{3099}\u{309a}゛゜\nゝゝ\u{3099}\n")
-    last = each("‼", "ｰ", "ゖ", "ゞ")
-    expect run_command("set --height 2 --no-start starts", input: "春夏{last}").stdout
-      == "夏\u{3000}春\n{last}\n\u{3000}\u{3000}<-\n"
+    width = each("0", "201", "-1", "2.5", "1e1", "３", "wide", "99999999999999999999", "")
+    ran = run_command("set --width {width}", input: "秋祭\n")
+    expect ran.exit_code == 2 and ran.stdout == "" and ran.stderr.contains("--width")
   })
-}
-
-test "a table whose lines end with CR alone is obeyed" with scenarios {
-  with_tool(() => {
-    write_file("forms", "# forms\r。 ︒\r")
-    write_file("starts", "# stops\r。\r")
-    expect run_command("set --height 2 --punctuation forms --no-start starts", input: "春夏。")
-      == CommandResult { stdout: "夏\u{3000}春\n︒\n\u{3000}\u{3000}<-\n" }
-  })
-}
-
-test "a word processor's no-start list works as pasted" with scenarios {
-  with_tool(() => {
-    list =
-      "!%),.:;?]}¢°’”‰′\u{2033}℃、。々〉》」』】〕゛゜ゝゞ・ヽヾ！％），．：；？］\u{ff5d}｡｣､･ﾞﾟ￠"
-    write_file("starts", "{list}\n")
-    expect run_command("set --height 2 --no-start starts", input: "秋祭･神楽\n")
-      == CommandResult { stdout: with_blanks("神・祭・秋\n楽・･\n・・<-・<-\n") }
-  })
-}
-
-test "loose half-width voicing marks in a no-start list forbid nothing" with scenarios {
-  with_tool(() => {
-    write_file("starts", "ﾞ 。\nﾟﾞ\n")
-    expect run_command("set --height 2 --no-start starts", input: "秋祭ｶﾞ楽。\n")
-      == CommandResult { stdout: with_blanks("楽・ｶﾞ・秋\n︒・・・祭\n・・<-・<-\n") }
-  })
-}
-
-test "a listed ゞ doesn't begin a column when it's decomposed and has a mark" with scenarios {
-  with_tool(() => {
-    write_file("starts", "ゞ\n")
-    last = "ゝ\u{3099}\u{fe00}"
-    expect run_command("set --height 2 --no-start starts", input: "春夏{last}")
-      == CommandResult { stdout: "夏\u{3000}春\n{last}\n\u{3000}\u{3000}<-\n" }
-  })
-}
-
-fn expect_refused_option(command: Str, message: Str) {
-  ran = run_command(command, input: "秋祭。\n")
-  expect ran.exit_code == 2 and ran.stdout == "" and ran.stderr.contains(message)
 }
 
 test "a second table doesn't replace the first" with scenarios {
@@ -172,14 +141,5 @@ test "an option that's given twice is refused, however and wherever it's written
     is_known = option == "--punctuation" or line.starts_with("set")
     message = if is_known { "{option} was given twice" } else { "unknown option {option}" }
     expect_refused_option(line, message)
-  })
-}
-
-test "each option may be given once, and a table may have no entries" with scenarios {
-  with_tool(() => {
-    write_file("empty", each("", "# no entries\n"))
-    line = "--punctuation empty set --height 2 --width 2 --no-start empty"
-    expect run_command(line, input: "秋祭。\n")
-      == CommandResult { stdout: with_blanks("。・秋\n・・祭\n・・<-\n") }
   })
 }

@@ -1,53 +1,18 @@
-test "punctuation is turned and turned back, and other characters are left alone" {
-  punctuation = Punctuation.parse("# stops\n。 ︒\n\n、\t︑\n")
-  expect punctuation.to_vertical("。") == "︒" and punctuation.to_horizontal("︒") == "。"
-  expect punctuation.to_vertical("祭") == "祭" and punctuation.to_horizontal("祭") == "祭"
-}
+import server/scenarios { CommandResult, run_command, write_file }
+import ./helpers { with_blanks }
+import ./main { with_tool }
 
-test "a vertical form can only be set if it has a form of its own" {
-  punctuation = Punctuation.parse("。 ︒\n→ ↓\n↓ ←\n")
-  expect punctuation.to_vertical("︒") is none
-  expect punctuation.to_vertical("↓") == "←"
-}
-
-test "a punctuation table that couldn't be undone is refused" {
-  expect Punctuation.parse("。 ︒\n． ︒") fails Problem {
-    line: 2,
-    message: "︒ is already the vertical form of 。",
+// Returns every character that passes the test, in the order of their code points.
+fn characters_where(passes: fn(Str) -> Bool) -> Text {
+  var found = ""
+  for code in 0..=0x10ffff {
+    if Char.of(u32(code)) is some(c) and passes("{c}") { found.push_char(c) }
   }
 
-  expect Punctuation.parse("。 ︒\n。 ︑") fails Problem { line: 2, message: "。 is listed twice" }
-  expect Punctuation.parse(each("。", "。 ︒ ︑", "。 \u{200b}")) fails Problem { line: 1, .. }
+  found
 }
 
-test "a character is forbidden in either form, and with a variation selector" {
-  no_start = NoStart.parse("# 祭\n、 ︒ッ\n #\n", Punctuation.parse("。 ︒"))
-  expect no_start.forbids(each("、", "。", "ッ", "#", "、\u{fe00}"))
-  expect not no_start.forbids(each("祭", "ツ", " "))
-}
-
-test "the built-in tables are valid" {
-  punctuation = Punctuation.built_in()
-  no_start = NoStart.built_in(punctuation)
-  expect punctuation.to_vertical("「") == "﹁"
-  expect no_start.forbids("」") and not no_start.forbids("「")
-}
-
-test "a variation selector hides neither form, whichever is listed" {
-  no_start = NoStart.parse(each("。", "︒"), Punctuation.parse("。 ︒"))
-  expect no_start.forbids(each("。", "。\u{fe00}", "︒\u{fe00}"))
-}
-
-test "a character is forbidden if it would be printed as a variant of a listed one" {
-  no_start = NoStart.parse(each("。", "︒"), Punctuation.parse("。 ︒\n． ︒\u{fe00}"))
-  expect no_start.forbids("．")
-}
-
-test "a listed character's vertical form is allowed as text, if it's printed as something else" {
-  no_start = NoStart.parse("ー", Punctuation.parse("ー ｜\n｜ ￣"))
-  expect not no_start.forbids("｜")
-  expect no_start.forbids("｜\u{fe00}")
-}
+// ## A table's lines
 
 // Each of these ends a line in Unicode, and so in some editor.
 const line_endings: List<Text> = [
@@ -72,6 +37,72 @@ test "a table has the same entries and line numbers, however its lines end" {
   expect NoStart.parse("{text}\u{200b}", punctuation) fails Problem { line: 6, .. }
 }
 
+test "a table whose lines end with CR alone is obeyed" with scenarios {
+  with_tool(() => {
+    write_file("forms", "# forms\r。 ︒\r")
+    write_file("starts", "# stops\r。\r")
+    expect run_command("set --height 2 --punctuation forms --no-start starts", input: "春夏。")
+      == CommandResult { stdout: "夏\u{3000}春\n︒\n\u{3000}\u{3000}<-\n" }
+  })
+}
+
+// ## The punctuation table
+
+test "punctuation is turned and turned back, and other characters are left alone" {
+  punctuation = Punctuation.parse("# stops\n。 ︒\n\n、\t︑\n")
+  expect punctuation.to_vertical("。") == "︒" and punctuation.to_horizontal("︒") == "。"
+  expect punctuation.to_vertical("祭") == "祭" and punctuation.to_horizontal("祭") == "祭"
+}
+
+test "a vertical form can only be set if it has a form of its own" {
+  punctuation = Punctuation.parse("。 ︒\n→ ↓\n↓ ←\n")
+  expect punctuation.to_vertical("︒") is none
+  expect punctuation.to_vertical("↓") == "←"
+}
+
+test "a punctuation table that couldn't be undone is refused" {
+  expect Punctuation.parse("。 ︒\n． ︒") fails Problem {
+    line: 2,
+    message: "︒ is already the vertical form of 。",
+  }
+
+  expect Punctuation.parse("。 ︒\n。 ︑") fails Problem { line: 2, message: "。 is listed twice" }
+  expect Punctuation.parse(each("。", "。 ︒ ︑", "。 \u{200b}")) fails Problem { line: 1, .. }
+}
+
+// ## A forbidden character's two forms
+
+test "a character is forbidden in either form, and with a variation selector" {
+  no_start = NoStart.parse("# 祭\n、 ︒ッ\n #\n", Punctuation.parse("。 ︒"))
+  expect no_start.forbids(each("、", "。", "ッ", "#", "、\u{fe00}"))
+  expect not no_start.forbids(each("祭", "ツ", " "))
+}
+
+test "a variation selector hides neither form, whichever is listed" {
+  no_start = NoStart.parse(each("。", "︒"), Punctuation.parse("。 ︒"))
+  expect no_start.forbids(each("。", "。\u{fe00}", "︒\u{fe00}"))
+}
+
+test "a character is forbidden if it would be printed as a variant of a listed one" {
+  no_start = NoStart.parse(each("。", "︒"), Punctuation.parse("。 ︒\n． ︒\u{fe00}"))
+  expect no_start.forbids("．")
+}
+
+test "a listed character's vertical form is allowed as text, if it's printed as something else" {
+  no_start = NoStart.parse("ー", Punctuation.parse("ー ｜\n｜ ￣"))
+  expect not no_start.forbids("｜")
+  expect no_start.forbids("｜\u{fe00}")
+}
+
+// ## A forbidden character's spellings
+
+test "each of the four spellings that an entry lists forbids a glyph that the others don't" {
+  punctuation = Punctuation.parse("． 。\u{fe00}")
+  (entry, written) =
+    each(("。\u{fe00}", "．"), ("ゝ\u{3099}", "ゝ"), ("ゝ\u{3099}", "ゞ"), ("ゞ", "ゝ\u{3099}"))
+  expect NoStart.parse(entry, punctuation).forbids(written)
+}
+
 // The ways in which a file may hold a character: alone, decomposed, or with a mark after it.
 fn spellings_of(character: Str) -> List<Text> {
   marks = ["", "\u{fe00}", "\u{fe0f}", "\u{e0100}", "\u{3099}", "\u{309a}", "\u{200d}"]
@@ -93,11 +124,57 @@ test "a listed character is forbidden, however the table and the notice spell it
   }
 }
 
-test "each of the four spellings that an entry lists forbids a glyph that the others don't" {
-  punctuation = Punctuation.parse("． 。\u{fe00}")
-  (entry, written) =
-    each(("。\u{fe00}", "．"), ("ゝ\u{3099}", "ゝ"), ("ゝ\u{3099}", "ゞ"), ("ゞ", "ゝ\u{3099}"))
-  expect NoStart.parse(entry, punctuation).forbids(written)
+test "listing a voiced kana doesn't forbid the unvoiced one" {
+  expect not NoStart.parse("ヴ", Punctuation.parse("")).forbids("ウ")
+}
+
+test "every listed character that decomposes is forbidden, whatever marks follow it" {
+  set_time_limit(120s)
+  punctuation = Punctuation.parse("")
+  for c in characters_where(text => unicode.nfd(text) != text and glyph.fits_a_cell(text)).chars {
+    no_start = NoStart.parse("{c}", punctuation)
+    for marks in ["", "\u{fe00}", "\u{301}", "ﾞ", "\u{3099}\u{309a}\u{301}\u{fe0f}\u{e0100}"] {
+      expect no_start.forbids("{c}{marks}") and no_start.forbids(unicode.nfd("{c}") + marks)
+    }
+  }
+}
+
+test "a character that the no-start table lists with a mark doesn't begin a column" with scenarios {
+  with_tool(() => {
+    write_file("starts", "‼\u{fe0f}\nｯｰﾞ\nゕゖ\u{3099}\u{309a}゛゜\nゝゝ\u{3099}\n")
+    last = each("‼", "ｰ", "ゖ", "ゞ")
+    expect run_command("set --height 2 --no-start starts", input: "春夏{last}").stdout
+      == "夏\u{3000}春\n{last}\n\u{3000}\u{3000}<-\n"
+  })
+}
+
+test "a listed ゞ doesn't begin a column when it's decomposed and has a mark" with scenarios {
+  with_tool(() => {
+    write_file("starts", "ゞ\n")
+    last = "ゝ\u{3099}\u{fe00}"
+    expect run_command("set --height 2 --no-start starts", input: "春夏{last}")
+      == CommandResult { stdout: "夏\u{3000}春\n{last}\n\u{3000}\u{3000}<-\n" }
+  })
+}
+
+// ## Half-width voicing marks in a no-start table
+
+test "a word processor's no-start list works as pasted" with scenarios {
+  with_tool(() => {
+    list =
+      "!%),.:;?]}¢°’”‰′\u{2033}℃、。々〉》」』】〕゛゜ゝゞ・ヽヾ！％），．：；？］\u{ff5d}｡｣､･ﾞﾟ￠"
+    write_file("starts", "{list}\n")
+    expect run_command("set --height 2 --no-start starts", input: "秋祭･神楽\n")
+      == CommandResult { stdout: with_blanks("神・祭・秋\n楽・･\n・・<-・<-\n") }
+  })
+}
+
+test "loose half-width voicing marks in a no-start list forbid nothing" with scenarios {
+  with_tool(() => {
+    write_file("starts", "ﾞ 。\nﾟﾞ\n")
+    expect run_command("set --height 2 --no-start starts", input: "秋祭ｶﾞ楽。\n")
+      == CommandResult { stdout: with_blanks("楽・ｶﾞ・秋\n︒・・・祭\n・・<-・<-\n") }
+  })
 }
 
 test "half-width voicing marks anywhere in a no-start table don't change what it forbids" {
@@ -127,29 +204,13 @@ test "a # after a half-width voicing mark is an entry, and not a comment" {
   expect no_start.forbids("#") and no_start.forbids("。") and not no_start.forbids("祭")
 }
 
-test "listing a voiced kana doesn't forbid the unvoiced one" {
-  expect not NoStart.parse("ヴ", Punctuation.parse("")).forbids("ウ")
-}
+// ## The built-in tables
 
-// Returns every character that passes the test, in the order of their code points.
-fn characters_where(passes: fn(Str) -> Bool) -> Text {
-  var found = ""
-  for code in 0..=0x10ffff {
-    if Char.of(u32(code)) is some(c) and passes("{c}") { found.push_char(c) }
-  }
-
-  found
-}
-
-test "every listed character that decomposes is forbidden, whatever marks follow it" {
-  set_time_limit(120s)
-  punctuation = Punctuation.parse("")
-  for c in characters_where(text => unicode.nfd(text) != text and glyph.fits_a_cell(text)).chars {
-    no_start = NoStart.parse("{c}", punctuation)
-    for marks in ["", "\u{fe00}", "\u{301}", "ﾞ", "\u{3099}\u{309a}\u{301}\u{fe0f}\u{e0100}"] {
-      expect no_start.forbids("{c}{marks}") and no_start.forbids(unicode.nfd("{c}") + marks)
-    }
-  }
+test "the built-in tables are valid" {
+  punctuation = Punctuation.built_in()
+  no_start = NoStart.built_in(punctuation)
+  expect punctuation.to_vertical("「") == "﹁"
+  expect no_start.forbids("」") and not no_start.forbids("「")
 }
 
 test "the built-in punctuation table turns these characters, and no others" {
