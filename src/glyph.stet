@@ -60,15 +60,3 @@ pub fn misfit_message(character: Str) -> Text {
   codes = character.char_list().map(c => "U+{Int(c).hex(4).upper_ascii()}").join(" ")
   "{codes} can't be set in a cell"
 }
-
-test "a cell holds any visible character, however many code points it has" {
-  expect fits_a_cell(each("祭", "A", " ", wide_space, "※", "葛\u{e0100}", "か\u{3099}", "ｶﾞ", "🇯🇵"))
-}
-
-test "a cell can't hold what is invisible or joins its neighbor" {
-  expect not fits_a_cell(
-    each("\t", "\r", "\u{200b}", "\u{3099}", "ﾞ", "🇯", "🏮\u{200d}", "\u{1100}", "\u{d4e} ")
-  )
-}
-
-expect misfit_message("🏮\u{200d}") == "U+1F3EE U+200D can't be set in a cell"

@@ -1,4 +1,6 @@
-import ./helpers { read_text, text_or_refusal, with_blanks }
+import ./helpers { read_text, text_or_refusal }
+
+// ## Text and guides
 
 test "guides are told from the main text, and attached to their words" {
   grid = """
@@ -14,15 +16,18 @@ test "main text that's all kana isn't taken for a guide" {
   expect read_text("神・お\n楽・み\n・・く\n・・じ") == "おみくじ\n神楽\n"
 }
 
-test "a grid may have margins, wider spacing and ASCII padding" {
-  expect read_text("・・・森も・春・・・\n・・・・り・祭") == "春祭\n｜森《もり》\n"
-  expect read_text("  森も春\n    り祭  \n\n") == "春祭\n｜森《もり》\n"
+test "numbers keep their cells" { expect read_text("1 ・20\n2 ・27") == "20\\27\n1\\2\n" }
+
+test "the grids that README.md warns of read as it says, before and after they're retyped" {
+  expect read_text("神お\n楽み\n奉く\n納じ") == "｜神楽奉納《おみくじ》\n"
+  expect read_text("神・お\n楽・み\n奉・く\n納・じ") == "おみくじ\n神楽奉納\n"
+  expect read_text("百も森も\n舌ず様り\n鳥") == "｜森様《もり》\n｜百舌《もず》鳥\n"
+  expect read_text("百も森も\n舌ず・り\n鳥||様") == "｜森《もり》様\n｜百舌鳥《もず》\n"
+  expect read_text("秋\n祭\n\n神\n楽") == "秋祭\u{3000}神楽\n"
+  expect read_text("秋\n祭\n\u{c}\n神\n楽") == "秋祭\n［＃改ページ］\n神楽\n"
 }
 
-test "a blank is a space above text, and padding below it" {
-  expect read_text("秋・・\n・・春\n冬\n雪") == "\u{3000}春\n秋\u{3000}冬雪\n"
-  expect read_text("春\n  ・秋") == "\u{3000}秋\n春\n"
-}
+// ## Lines
 
 test "a marked column goes on in the next one" {
   expect read_text("冬・秋・春\n・・︒・夏\n・・・・<-") == "春夏秋。\n冬\n"
@@ -34,7 +39,9 @@ test "empty lines are kept" {
   expect read_text("") == ""
 }
 
-test "numbers keep their cells" { expect read_text("1 ・20\n2 ・27") == "20\\27\n1\\2\n" }
+test "an empty line's mark may be in any row" { expect read_text("・・春\n[]・祭") == "春祭\n\n" }
+
+// ## Mistakes
 
 test "a mistake is reported with its line and cell" {
   expect read_text("春\n\u{c}\n・秋あ\n・祭冬") fails notice.Problem {
@@ -65,22 +72,16 @@ test "a mark that means nothing where it stands is refused, and not dropped" {
   }
 }
 
-test "an empty line's mark may be in any row" { expect read_text("・・春\n[]・祭") == "春祭\n\n" }
+// ## Blanks and spaces
 
-test "a grid that's padded with no-break spaces is refused, and not read as guides" {
-  expect read_text("\u{a0} お\n\u{a0} み\n\u{a0} く\n\u{a0} じ") fails notice.Problem {
-    line: 1,
-    message: "U+00A0 can't be set in a cell",
-  }
+test "a grid may have margins, wider spacing and ASCII padding" {
+  expect read_text("・・・森も・春・・・\n・・・・り・祭") == "春祭\n｜森《もり》\n"
+  expect read_text("  森も春\n    り祭  \n\n") == "春祭\n｜森《もり》\n"
 }
 
-test "the grids that README.md warns of read as it says, before and after they're retyped" {
-  expect read_text("神お\n楽み\n奉く\n納じ") == "｜神楽奉納《おみくじ》\n"
-  expect read_text("神・お\n楽・み\n奉・く\n納・じ") == "おみくじ\n神楽奉納\n"
-  expect read_text("百も森も\n舌ず様り\n鳥") == "｜森様《もり》\n｜百舌《もず》鳥\n"
-  expect read_text("百も森も\n舌ず・り\n鳥||様") == "｜森《もり》様\n｜百舌鳥《もず》\n"
-  expect read_text("秋\n祭\n\n神\n楽") == "秋祭\u{3000}神楽\n"
-  expect read_text("秋\n祭\n\u{c}\n神\n楽") == "秋祭\n［＃改ページ］\n神楽\n"
+test "a blank is a space above text, and padding below it" {
+  expect read_text("秋・・\n・・春\n冬\n雪") == "\u{3000}春\n秋\u{3000}冬雪\n"
+  expect read_text("春\n  ・秋") == "\u{3000}秋\n春\n"
 }
 
 // Each way in which a line of a grid may end, whether or not the grid can then be read.

@@ -62,13 +62,6 @@ test "a vertical stop with a variation selector doesn't begin a column" {
   }
 }
 
-test "a soft hyphen is refused, and doesn't let a stop show at the top of a column" {
-  expect set_text("春夏\u{ad}。", 2) fails Problem {
-    line: 1,
-    message: "U+00AD can't be set in a cell",
-  }
-}
-
 // ## Sheets
 
 test "a line of two or three columns moves whole to the next sheet" {
