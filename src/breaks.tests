@@ -69,6 +69,13 @@ test "<< is refused beside a sheet that has no column" {
   expect text_or_refusal("秋\n<<\n\u{c}{after}") == "line 2: the sheet after << has no column"
 }
 
+test "the lines of an added break are judged before the sheet that it ends" {
+  sheet = each("・", "森森")
+  expect text_or_refusal("{sheet}\n<<\n祭")
+    == "line 2: the line after << has to begin with a form feed"
+  expect text_or_refusal("{sheet}\n<<\n\u{c}<<") == "line 3: << has to be alone on its line"
+}
+
 test "a misplaced << exits with 1, names its line, and prints nothing" with scenarios {
   with_tool(() => {
     expect run_command("read", input: "秋\n祭\n<<\n\n\u{c}\n神\n楽\n")

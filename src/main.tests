@@ -67,6 +67,16 @@ test "supplied tables replace the built-in ones" with scenarios {
   })
 }
 
+test "both tables and the notice may be files at once" with scenarios {
+  with_tool(() => {
+    write_file("forms.txt", "# arrows\n→ ↓\n↓ ←\n")
+    write_file("starts.txt", "←\n")
+    write_file("notice.txt", "駅→社↓。\n")
+    expect run_command("set --height 3 --punctuation forms.txt --no-start starts.txt notice.txt")
+      == CommandResult { stdout: with_blanks("社・駅\n← ・↓\n。\n・・<-\n") }
+  })
+}
+
 test "each option may be given once, and a table may have no entries" with scenarios {
   with_tool(() => {
     write_file("empty", each("", "# no entries\n"))

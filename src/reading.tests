@@ -60,6 +60,11 @@ test "a mistake is reported with its line and cell" {
   }
 }
 
+test "a touching column that has a kanji is refused at that kanji" {
+  expect text_or_refusal("秋\n\u{c}\n神お\n楽守\n・り\n")
+    == "line 4: cell 2 from the left: a guide can't hold 守. If it's main text, leave a blank column to its left"
+}
+
 test "a mark that means nothing where it stands is refused, and not dropped" {
   expect read_text("出\n席\n[]") fails notice.Problem {
     line: 3,
@@ -77,6 +82,11 @@ test "a mark that means nothing where it stands is refused, and not dropped" {
 test "a grid may have margins, wider spacing and ASCII padding" {
   expect read_text("・・・森も・春・・・\n・・・・り・祭") == "春祭\n｜森《もり》\n"
   expect read_text("  森も春\n    り祭  \n\n") == "春祭\n｜森《もり》\n"
+}
+
+test "a grid from a Windows editor may have ASCII padding, a wide symbol and a centered word" {
+  expect read_text("\u{feff}    み山や※\r\n  湊な  ま雨\r\n    と田だ天\r\n  町")
+    == "※雨天\n｜山田《やまだ》\n｜湊《みなと》町\n"
 }
 
 test "a blank is a space above text, and padding below it" {

@@ -12,6 +12,19 @@ test "columns run from right to left, with guides on their right" {
     """
 }
 
+test "a short guide, two guides in a row and the spaces in a name each have their mark" {
+  expect set_text("｜百舌鳥《もず》｜薫《かおる》\n\n｜森\u{3000}茂《もり しげる》\n", 20) == """
+    森も・・百も
+    __り・・舌ず
+    茂..・・鳥||
+    ・し・・・--
+    ・げ・・薫か
+    ・る・・・お
+    ・・・・・る
+
+    """
+}
+
 test "a line that goes on is marked in a row below the page" {
   expect set_text("春夏秋。\n冬", 3) == """
     冬・秋・春
@@ -51,6 +64,23 @@ test "what can't be set is refused, with its line" {
   expect set_text("春﹁", 9) fails Problem {
     line: 1,
     message: "﹁ is the vertical form of 「, and would read back as that",
+  }
+}
+
+test "a leading wave dash, a tall name in brackets and a vertical stop are refused" {
+  expect set_text("秋祭\n［＃改ページ］\n～ご案内～\n", 20) fails Problem {
+    line: 3,
+    message: "～ can't begin a column. Put a space before it",
+  }
+
+  expect set_text("秋祭\n「｜林《はやし》。」\n", 4) fails Problem {
+    line: 2,
+    message: "｜林《はやし》。」 has to stay in one column, which needs --height 5 or more",
+  }
+
+  expect set_text("秋祭\n雨天決行︒\n", 20) fails Problem {
+    line: 2,
+    message: "︒ is the vertical form of 。, and would read back as that",
   }
 }
 

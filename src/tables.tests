@@ -1,6 +1,6 @@
 import server/scenarios { CommandResult, run_command, write_file }
 import ./helpers { with_blanks }
-import ./main { with_tool }
+import ./main { refused, with_tool }
 
 // Returns every character that passes the test, in the order of their code points.
 fn characters_where(passes: fn(Str) -> Bool) -> Text {
@@ -68,6 +68,14 @@ test "a punctuation table that couldn't be undone is refused" {
 
   expect Punctuation.parse("。 ︒\n。 ︑") fails Problem { line: 2, message: "。 is listed twice" }
   expect Punctuation.parse(each("。", "。 ︒ ︑", "。 \u{200b}")) fails Problem { line: 1, .. }
+}
+
+test "read also refuses a table that gives two characters one vertical form" with scenarios {
+  with_tool(() => {
+    write_file("forms.txt", "# stops\n。 ︒\n． ︒\n")
+    expect run_command("read --punctuation forms.txt", input: "秋\n︒\n")
+      == refused("forms.txt: line 3: ︒ is already the vertical form of 。")
+  })
 }
 
 // ## A forbidden character's two forms
