@@ -1,12 +1,18 @@
 # tategaki
 
-Converts Japanese notices between vertical columns and editable horizontal text. It keeps
-pronunciation guides, two-digit numbers set in one cell, and page breaks.
+tategaki is a command for a shrine's festival committee, which keeps its programs and notices as
+text grids that read downward, in columns from right to left. Such a grid is hard to edit, since one
+more character moves all that follows it. So `tategaki read` turns a grid into ordinary horizontal
+text, and after you've edited that, `tategaki set` turns it into a grid again. Both keep the
+pronunciation guides beside names, the two-digit numbers that share a cell, and the page breaks.
 
-Build it with `stet build`, which writes tmp/main. Copy that onto your PATH as `tategaki`.
+## Set a notice, read it back and edit it
 
-    tategaki set --height 10 examples/program.txt > grid.txt   # horizontal text to a grid
-    tategaki read grid.txt                                     # and back
+Run these in the project's folder, to build the program and set the sample notice:
+
+    stet build
+    tmp/main set --height 10 examples/program.txt > tmp/grid.txt
+    cat tmp/grid.txt
 
 The first page of examples/program.txt is
 
@@ -33,6 +39,22 @@ and in a fixed-width font, its grid is
 　　　　<-　<-
 ```
 
+The small column on the right of a word is its guide, and `<-` says that a line goes on in the next
+column. To change the notice, first read the grid back:
+
+    tmp/main read tmp/grid.txt > tmp/notice.txt
+
+That gives exactly the text of examples/program.txt. Edit tmp/notice.txt in any text editor, and
+then set it again:
+
+    tmp/main set --height 10 tmp/notice.txt > tmp/grid.txt
+
+`read` also takes a grid that was typed by hand, but
+[check what it gives](#check-whats-read-from-a-hand-typed-grid). To run the program from anywhere,
+as the rest of this page does, copy tmp/main onto your PATH as `tategaki`.
+
+## Commands and options
+
 Both commands read a UTF-8 file, or else standard input, and print the result. They exit with 1 for
 a mistake in a notice or a table, naming its line, with 2 for a wrong option or a file that can't be
 read, and with 3 if the output can't be written.
@@ -51,7 +73,12 @@ The two files in tables/ are built in, and show how to write your own. Read a gr
 punctuation table that set it. A word processor's list works as a no-start table, since the
 half-width marks ﾞ and ﾟ are ignored there.
 
+`set` refuses a line that begins with a character in the no-start table, such as `～ご案内～`, so put
+a space before it. It also refuses a vertical form such as `︒`, which would read back as `。`.
+
 ## Horizontal text
+
+A notice is plain text, with this markup:
 
 | Write | For |
 |-|-|
@@ -199,8 +226,8 @@ names. Leave blanks below a short word, and put `||` below a short guide.
 The left grid reads as `｜森様《もり》` and `｜百舌《もず》鳥`. Retyped as on the right, it's
 `｜森《もり》様` and `｜百舌鳥《もず》`.
 
-**A blank line doesn't divide pages,** so the columns above and below it are joined. Put a form feed
-(U+000C, or Ctrl-L, shown here as `^L`) on that line.
+**A blank line doesn't divide pages,** since `set` prints blank rows inside a page. So the columns
+above and below it are joined. Put a form feed (U+000C, or Ctrl-L, shown here as `^L`) on that line.
 
 ```
 秋　　　　　　　秋
@@ -215,7 +242,13 @@ and `神楽`.
 
 ## What's proved, checked and tested
 
-**Proved,** for every input, height, width and pair of tables. All the rules below share these gaps:
+A rule that's proved has been shown by `stet prove` to hold for every input, height, width and pair
+of tables. One that's checked is tried on your own notice each time, and the program stops if it's
+broken. One that's only tested has just been tried on the inputs of `stet test --scripts`.
+
+### What's proved
+
+All the rules in this table share these gaps:
 
 - They don't rule out a crash, or that a good notice or grid is refused while it's parsed.
 - They don't cover reading the options, the files and the tables, or handing them to the right command.
@@ -237,17 +270,22 @@ and `神楽`.
 | If `read` accepts a grid, even one typed by hand, it drops and adds no character, though it turns vertical forms back, such as `｜` to `ー`. It gives a page break for each form feed, less one for each `<<`. Within a column, the text and the guides each keep their order. | `reading.read_grid`, `column.read_pieces` | Full-width spaces, padding and marks aren't counted. How a hand-typed grid is understood is only tested: where its cells divide, which columns are guides and of which words, which form feed a `<<` marks, and how columns make up lines and in what order. |
 | A refusal prints nothing to standard output. A conversion that succeeds is printed whole, or else the exit code is 3. | `main` | |
 
-**Checked on every run:** each command reads its own output back, and stops without printing unless
-it finds the same text, guides, number cells, lines and page breaks as it found in its input. `set`
-also refuses a line unless it would be written back exactly. It's proved that a notice which passes
-those checks reads back character for character, backslashes included, apart from line endings and a
-byte order mark. So the round trip as a whole is checked, and only the parts above are proved. That
-good input always passes the checks is only tested.
+### What's checked on every run
+
+Each command reads its own output back, and stops without printing unless it finds the same text,
+guides, number cells, lines and page breaks as it found in its input. `set` also refuses a line
+unless it would be written back exactly. It's proved that a notice which passes those checks reads
+back character for character, backslashes included, apart from line endings and a byte order mark.
+So the round trip as a whole is checked, and only the parts above are proved. That good input always
+passes the checks is only tested.
 
 Each word and its guide are also checked not to both begin with a digit, by their type,
 `notice.GuidedWord`. What counts as a digit there, and the line that's named, are only tested.
 
-**Only tested:** the rest.
+### What's only tested
+
+Everything else is only tested, mainly in these ways:
+
 - src/setting_model.tests compares whole grids with a separate model's, under three pairs of tables,
   with and without a width, and with numbers at every short height.
 - src/reading_model.tests types grids as people might, and compares what's read with what was meant.
@@ -258,7 +296,7 @@ Each word and its guide are also checked not to both begin with a digit, by thei
   apart from ASCII and those that can't have a cell. Each enclosed letter or number of ambiguous
   width, such as `🅿`, is tested with and without its space.
 - Each option is tested to be refused when it's given twice.
- of a line change nothing is tested on grids of three lines.
+- That spaces at the end of a line change nothing is tested on grids of three lines.
 - Awkward text is set and read back byte for byte. So is each character of Unicode's planes 0, 1
   and 14, unless both commands refuse it. Each invisible character is tested to be refused, and other
   refusals are tested by examples.
