@@ -61,6 +61,7 @@ pub fn SheetCells.add_row(edit self, line: Int, row: [Cell]) {
   }
 
   for index, cell in row {
+    // The row's cells so far are in place, and no other cell has changed.
     invariant @top == old @top and @is_after(old self, line - @top, row[..index])
 
     if cell is not :blank { @put(index, line - @top, cell) }

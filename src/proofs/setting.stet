@@ -110,7 +110,6 @@ proof fn sheets_keep_rules(page: [Drawn], style: Style, width: Width?) {
     first = grid.first_sheet(sources(page), width)
     prove grid.keeps_height(first, style.height, style.punctuation)
     prove grid.starts_well(first, style.no_start, style.punctuation)
-    prove sources(page[first.columns.size..]) == sources(page)[first.columns.size..]
     sheets_keep_rules(page[first.columns.size..], style, width)
   }
 }

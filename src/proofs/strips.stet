@@ -102,7 +102,6 @@ proof fn column_at(found: SheetCells, sheet: grid.Sheet, index: Int, rows: [Row]
   )
 
   position = sheet.width - 1 - index / 2
-  strip_for(found, sheet, index)
   prove every depth in 0..=max(rows.size, grid.tallest(sheet.columns)) {
     (rows.get(depth) else Row {}) == grid.row_at(sheet.columns, position, depth)
   } by {
